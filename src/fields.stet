@@ -1,0 +1,159 @@
+// Finds a numeric field by its name in any record type, along with the range that's declared for
+// it.
+import type_parts { Optional, Rule }
+import ./problem { Problem }
+import ./range { End, Range }
+
+// What a type says about the numbers that it may hold.
+pub data Declaration {
+  range: Range = Range {},
+  // The source of a condition that isn't a plain bound, and so may rule out more than `range` does.
+  other_condition: Text? = none,
+}
+
+// One field of all the records, in their order. A value is none where the field is absent.
+pub data Column { declaration: Declaration, values: List<F64?> }
+
+// Every type meets this, so a record can hold anything beside its readings.
+pub trait Field reads {
+  // Returns none for a type that isn't numeric.
+  declaration() -> Declaration? uses nothing
+  number(self) -> F64? uses nothing
+}
+
+pub fn column<R: record of Field>(records: [R], name: Str) -> Column fails Problem {
+  claim if succeeds { result.values.size == records.size }
+
+  for part<F> in R {
+    if part.name == name {
+      var declaration = F.declaration() else fail :not_numeric(name)
+      for rule in R.facts.rules {
+        if range_of(rule, name) is some(range) {
+          declaration.range = declaration.range.intersection(range)
+        }
+      }
+
+      var values = List<F64?>()
+      for record in records { values.push(record[part].number()) }
+      return Column { declaration, values }
+    }
+  }
+
+  fail :no_such_field(name)
+}
+
+// Returns the bounds that a condition puts on a part's value, if that's all it does. A refined
+// type's own value is the part named "".
+fn range_of(rule: Rule, part: Str) -> Range? {
+  bounds = try rule.range
+  if bounds.part != part or bounds.unit != :number { return none }
+
+  var range = Range {}
+  if bounds.low is some(end) { range.low = try end_of(end) }
+  if bounds.high is some(end) { range.high = try end_of(end) }
+  range
+}
+
+fn end_of(end: type_parts.End) -> End? {
+  value = try end.words.replace("_", "").to_float()
+
+  // A very large integer may have been rounded outward, to a float that the type doesn't allow.
+  was_rounded = end.whole is some(whole) and value.to_int() != whole
+  End { value, is_open: end.is_open or was_rounded }
+}
+
+Optional<T: Field> is Field {
+  fn declaration() -> Declaration? { T.declaration() }
+  fn number(self) -> F64? { (try self).number() }
+}
+
+every Decimal is Field {
+  fn declaration() -> Declaration? { Declaration {} }
+  fn number(self) -> F64? { F64(self) }
+}
+
+// A refined or distinct type adds its own conditions to those of the type beneath it.
+every wrapper of Field is Field {
+  fn declaration() -> Declaration? {
+    var declaration = Declaration {}
+    for _<F> in Self { declaration = try F.declaration() }
+    for rule in Self.facts.rules {
+      match range_of(rule, "") {
+        some(range) => declaration.range = declaration.range.intersection(range)
+        none => declaration.other_condition = rule.source
+      }
+    }
+
+    declaration
+  }
+
+  fn number(self) -> F64? {
+    var number: F64? = none
+    for part in Self { number = self[part].number() }
+    number
+  }
+}
+
+every other type is Field {
+  fn declaration() -> Declaration? { none }
+  fn number(self) -> F64? { none }
+}
+
+// A narrow integer type declares a range by itself. The limits of the widest ones say nothing about
+// a reading, so they're left out.
+fn between(low: F64, high: F64) -> Declaration { Declaration { range: Range.closed(low, high) } }
+
+F64 is Field {
+  fn declaration() -> Declaration? { Declaration {} }
+  fn number(self) -> F64? { self }
+}
+
+F32 is Field {
+  fn declaration() -> Declaration? { Declaration {} }
+  fn number(self) -> F64? { F64(self) }
+}
+
+Int is Field {
+  fn declaration() -> Declaration? { Declaration {} }
+  fn number(self) -> F64? { F64(self) }
+}
+
+i128 is Field {
+  fn declaration() -> Declaration? { Declaration {} }
+  fn number(self) -> F64? { F64(self) }
+}
+
+u64 is Field {
+  fn declaration() -> Declaration? { Declaration { range: Range { low: End { value: 0 } } } }
+  fn number(self) -> F64? { F64(self) }
+}
+
+u32 is Field {
+  fn declaration() -> Declaration? { between(0, 4_294_967_295) }
+  fn number(self) -> F64? { F64(self) }
+}
+
+u16 is Field {
+  fn declaration() -> Declaration? { between(0, 65_535) }
+  fn number(self) -> F64? { F64(self) }
+}
+
+u8 is Field {
+  fn declaration() -> Declaration? { between(0, 255) }
+  fn number(self) -> F64? { F64(self) }
+}
+
+i32 is Field {
+  fn declaration() -> Declaration? { between(-2_147_483_648, 2_147_483_647) }
+  fn number(self) -> F64? { F64(self) }
+}
+
+i16 is Field {
+  fn declaration() -> Declaration? { between(-32_768, 32_767) }
+  fn number(self) -> F64? { F64(self) }
+}
+
+i8 is Field {
+  fn declaration() -> Declaration? { between(-128, 127) }
+  fn number(self) -> F64? { F64(self) }
+}
