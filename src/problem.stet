@@ -1,11 +1,21 @@
 // Why a map couldn't be drawn.
-pub type Problem = no_such_field(Text) | not_numeric(Text)
+pub type Problem =
+  | no_such_field(Text)
+  | not_numeric(Text)
+  | bad_count(Int)
+  | bad_step(F64)
+  | step_too_fine(F64)
+  | unbounded_range
 
 Problem is Shown {
   fn text(self) -> Text {
     match self {
       :no_such_field(field) => "the records have no field named {field}"
       :not_numeric(field) => "the field {field} doesn't hold a number"
+      :bad_count(count) => "the number of levels has to be at least 1, but it's {count}"
+      :bad_step(step) => "the step between levels has to be finite and above 0, but it's {step}"
+      :step_too_fine(step) => "levels that are {step} apart are too close to tell apart"
+      :unbounded_range => "levels can't cover a range that lacks a lower or an upper bound"
     }
   }
 }
