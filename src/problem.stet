@@ -2,6 +2,7 @@
 pub type Problem =
   | no_such_field(Text)
   | not_numeric(Text)
+  | infinite_number(Size)  // Holds the record's position in the list.
   | bad_count(Int)
   | bad_step(F64)
   | step_too_fine(F64)
@@ -12,6 +13,7 @@ Problem is Shown {
     match self {
       :no_such_field(field) => "the records have no field named {field}"
       :not_numeric(field) => "the field {field} doesn't hold a number"
+      :infinite_number(index) => "the record at index {index} has an infinite reading or coordinate"
       :bad_count(count) => "the number of levels has to be at least 1, but it's {count}"
       :bad_step(step) => "the step between levels has to be finite and above 0, but it's {step}"
       :step_too_fine(step) => "levels that are {step} apart are too close to tell apart"
