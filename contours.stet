@@ -1,3 +1,108 @@
 // Draws contour lines for any numeric field of records that were sampled at scattered points.
+//
+//     map = contours.draw(samples, "ph", :step(0.5))
 
 pub module
+
+import ./src/delaunay
+import ./src/fields { Declaration }
+import ./src/levels { choose }
+import ./src/mesh { Mesh }
+import ./src/point
+import ./src/problem
+import ./src/range
+import ./src/survey { Row, Survey }
+
+// A record type with private fields lends them by saying `Sample is contours.Field { may read }`.
+pub trait Field = fields.Field
+
+pub type Contour = mesh.Contour
+pub type End = range.End
+pub type Point = point.Point
+pub type Polyline = mesh.Polyline
+pub type Problem = problem.Problem
+pub type Range = range.Range
+pub type Site = survey.Site
+pub type Spacing = levels.Spacing
+pub type Triangle = delaunay.Triangle
+
+// What the levels cover. `measured` is the part of the declared range that's strictly between the
+// lowest reading and the highest. `declared` is all of it, so that every survey gets the same
+// levels.
+pub type Span = measured | declared
+
+pub data ContourMap {
+  // There's one for each level, from the lowest up, even if it has no lines.
+  contours: List<Contour>,
+  declared_range: Range,
+  used: Size,
+  skipped: Size,
+  // The places that have the reading, and the triangles between them.
+  sites: List<Site>,
+  triangles: List<Triangle>,
+}
+
+// Contours the field named by `reading`, over the fields named by `x` and `y`. A record is skipped
+// if any of the three is none or NaN.
+pub fn draw<R: record of Field>(
+  records: [R],
+  reading: Str,
+  spacing: Spacing = :at_most(10),
+  over: Span = :measured,
+  x: Str = "x",
+  y: Str = "y",
+) -> ContourMap fails Problem {
+  claim if succeeds { result.used + result.skipped == records.size }
+  claim if succeeds {
+    every contour in result.contours { result.declared_range.has(contour.level) }
+  }
+
+  claim if succeeds {
+    every i in 1..result.contours.size { result.contours[i - 1].level < result.contours[i].level }
+  }
+
+  claim if succeeds {
+    every contour in result.contours {
+      Mesh { sites: result.sites, triangles: result.triangles }.has_lines(
+        contour.lines, contour.level,
+      )
+    }
+  }
+
+  claim if succeeds and spacing is :at_most(count) { result.contours.size <= count }
+
+  readings = fields.column(records, reading)
+  xs = fields.column(records, x).values
+  ys = fields.column(records, y).values
+  rows = List.filled_by(records.size, i => Row { x: xs[i], y: ys[i], reading: readings.values[i] })
+  map_of(Survey.of(rows), readings.declaration, spacing, over)
+}
+
+fn map_of(
+  take found: Survey,
+  declaration: Declaration,
+  spacing: Spacing,
+  over: Span,
+) -> ContourMap {
+  chosen = choose(range_to_cover(found, declaration, over), spacing)
+  triangulated = Mesh.of(take found.sites)
+  ContourMap {
+    contours: triangulated.contours(chosen),
+    declared_range: declaration.range,
+    used: found.used,
+    skipped: found.skipped,
+    sites: triangulated.sites,
+    triangles: triangulated.triangles,
+  }
+}
+
+fn range_to_cover(found: Survey, declaration: Declaration, over: Span) -> Range fails Problem {
+  match over {
+    :measured => declaration.range.intersection(found.measured_range())
+    :declared => {
+      // Levels that only kept to the bounds might be numbers that this condition rules out.
+      if declaration.other_condition is some(condition) { fail :unclear_range(condition) }
+      declaration.range
+    }
+  }
+}

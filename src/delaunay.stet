@@ -36,7 +36,7 @@ type Graph { points: [Point], links: List<Link> = [], unused: List<Edge> = [] }
 
 // Triangulates the points in first..stop, of which there are at least two.
 fn Graph.triangulate(edit self, first: Size, stop: Size) -> Hull {
-  max_depth 64
+  decreases stop - first
 
   if stop - first > 3 {
     middle = first + (stop - first) / 2

@@ -19,6 +19,7 @@ data Edge { below: Size, above: Size }
 
 // The sites have to be at different places, in order of x and then y.
 pub fn Mesh.of(take sites: List<Site>) -> Mesh {
+  // allow(slow-guard): checking the order takes one pass, and triangulating takes many.
   Mesh { triangles: delaunay.triangulate(sites.map(site => site.position)), sites }
 }
 

@@ -7,6 +7,7 @@ pub type Problem =
   | bad_step(F64)
   | step_too_fine(F64)
   | unbounded_range
+  | unclear_range(Text)  // Holds the condition that isn't a plain bound.
 
 Problem is Shown {
   fn text(self) -> Text {
@@ -18,6 +19,7 @@ Problem is Shown {
       :bad_step(step) => "the step between levels has to be finite and above 0, but it's {step}"
       :step_too_fine(step) => "levels that are {step} apart are too close to tell apart"
       :unbounded_range => "levels can't cover a range that lacks a lower or an upper bound"
+      :unclear_range(condition) => "levels can't cover a range with the condition {condition}"
     }
   }
 }

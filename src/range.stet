@@ -15,8 +15,15 @@ pub fn Range.open(low: F64, high: F64) -> Range {
 }
 
 pub fn Range.has(self, number: F64) -> Bool {
-  claim if result and @low is some(end) { end.value <= number }
-  claim if result and @high is some(end) { number <= end.value }
+  claim if result and @low is some(end) {
+    end.value <= number and not (end.is_open and end.value == number)
+  }
+
+  claim if result and @high is some(end) {
+    number <= end.value and not (end.is_open and end.value == number)
+  }
+
+  claim if @low is some(low) and @high is some(high) and low.value < number < high.value { result }
 
   is_past_low = match @low {
     some(end) => if end.is_open { end.value < number } else { end.value <= number }
