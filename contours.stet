@@ -84,6 +84,10 @@ fn map_of(
   spacing: Spacing,
   over: Span,
 ) -> ContourMap {
+  claim if succeeds {
+    result.used == old found.used and result.skipped == old found.skipped
+  }
+
   chosen = choose(range_to_cover(found, declaration, over), spacing)
   triangulated = Mesh.of(take found.sites)
   ContourMap {
