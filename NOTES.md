@@ -12,3 +12,12 @@
 4. A missing reading never shapes the map, and a reading that was taken at a known place is never skipped.
 5. Each contour vertex lies on an edge of a triangle whose two corners fall on opposite sides of that level.
 6. No line is left out or broken: each one closes on itself, or runs from one edge of the surveyed area to another.
+
+## Other rules
+- Fewer than three places, or places that are all on one line, give levels with no lines. That isn't a failure.
+- If there are no readings, or they're all equal, there are no levels between them.
+- A peak that only just reaches a level gets no line. A ridge that does gets one that runs out and back.
+- Where four places are on one circle, as in a grid, either diagonal may be used, but the same places always give the same one.
+- A step is refused if the range reaches more than 10^15 steps from zero, or the step is below the smallest normal float.
+- The limits of Int and i128, and the upper limit of u64, aren't part of a declared range.
+- Only a record's own fields can be named, and not those of a record inside it.
