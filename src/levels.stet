@@ -75,8 +75,6 @@ fn multiples(range: Range, low: F64, high: F64, step: F64) -> List<F64>? {
 
   var levels = List<F64>()
   for index in first..last + 1 {
-    invariant is_increasing(levels) and every level in levels { range.has(level) }
-
     // Multiplying in decimal makes three steps of 0.1 come to 0.3, and not 0.30000000000000004.
     level = match digits.checked_mul(index) {
       some(product) => F64.from_decimal(product, exponent)

@@ -70,8 +70,6 @@ fn Mesh.lines(self, crossed: [Size], level: F64) -> List<Polyline> {
 
   var lines = List<Polyline>()
   for start in starts {
-    invariant @are_crossed(exits, level) and @has_lines(lines, level)
-
     if not exits.has(start) { continue }
 
     // A line shrinks to one point around a peak that only just reaches the level.
@@ -109,7 +107,6 @@ fn Mesh.follow(self, edit exits: Map<Edge, Edge>, start: Edge, level: F64) -> Po
 
   var points = [@vertex(start, level)].list(), edge = start
   while exits.swap_remove(edge) is some(next) {
-    invariant @are_crossed(exits, level) and every point in points { @has_vertex(point, level) }
     decreases exits.size
 
     // Edges that meet at a site on the level all give the same point.

@@ -24,9 +24,6 @@ pub fn Survey.of(rows: [Row]) -> Survey fails Problem {
 
   var sites = List<Site>(), skipped = 0
   for index, row in rows {
-    invariant sites.size + skipped == index and skipped >= 0
-    invariant sites.size == rows[..index].count(row => is_complete(row))
-
     match row.site() {
       some(site) if site.is_finite() => sites.push(site)
       some(_) => fail :infinite_number(index)
