@@ -1,5 +1,4 @@
 // Traces contour lines across a triangulated survey.
-import arrays
 import ./crossing { crossing, is_on_edge }
 import ./delaunay { Triangle }
 import ./point { Point }
@@ -42,7 +41,9 @@ pub fn Mesh.contours(self, levels: [F64]) -> List<Contour> {
 fn Mesh.crossed_triangles(self, levels: [F64]) -> List<List<Size>> {
   var crossed = List.filled(levels.size, List<Size>())
   for index, triangle in @triangles {
-    [a, b, c] = arrays.map(triangle, corner => @sites[corner].reading)
+    a = @sites[triangle[0]].reading
+    b = @sites[triangle[1]].reading
+    c = @sites[triangle[2]].reading
     first = levels.partition_point(level => level <= min(a, min(b, c)))
     stop = levels.partition_point(level => level <= max(a, max(b, c)))
     for i in first..stop { crossed[i].push(index) }
