@@ -1,12 +1,13 @@
 # Notes
 ## Open questions
+- **Is a `claim` below a record part of its declared range?** It's taken not to be, since Stet only shows a library the claims of a type that some format reads, such as one that `is Json`. Those count as conditions. For any other type, `:declared` can give levels beyond a claim. The only way to stop that is to refuse `:declared` for every record that isn't `data`.
 - **Should levels cover the readings, or the whole declared range?** Both lie inside the declared range. They cover the readings by default, since a field whose pH runs from 6.1 to 6.9 would get no lines from levels spread over 0 to 14. The caller can ask for the whole range.
 - **Is a number of levels exact?** Round, evenly spaced levels can't cover a range in every number, so it's taken as the most that the caller wants.
 - **Which side is a reading on when it equals the level?** It counts as above, so a line can pass through its point.
 - **What about two records at the same place?** Both count as used, and the place gets the mean of their readings.
 
 ## Rules that must always hold
-1. Every level lies inside the reading's declared range.
+1. Every level lies inside the reading's declared range. Where a `where` may limit the reading in a way that can't be read, levels stay between the readings, or the call is refused.
 2. The levels are strictly increasing.
 3. The points used plus the points skipped equal the number of records given.
 4. A missing reading never shapes the map, and a reading that was taken at a known place is never skipped.

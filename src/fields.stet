@@ -28,9 +28,7 @@ pub fn column<R: record of Field>(records: [R], name: Str) -> Column fails Probl
     if part.name == name {
       var declaration = F.declaration() else fail :not_numeric(name)
       for rule in R.facts.rules {
-        if range_of(rule, name) is some(range) {
-          declaration.range = declaration.range.intersection(range)
-        }
+        if may_limit(rule, name) { declaration.add(rule, name) }
       }
 
       var values = List<F64?>()
@@ -42,8 +40,26 @@ pub fn column<R: record of Field>(records: [R], name: Str) -> Column fails Probl
   fail :no_such_field(name)
 }
 
-// Returns the bounds that a condition puts on a part's value, if that's all it does. A refined
-// type's own value is the part named "".
+const between_names = ascii_set_where(c => not (c.is_letter() or c.is_digit() or c == '_'))
+
+// A record's condition can only reach a field by its name. This errs toward true, since the word
+// might be inside a string, but that only costs a refusal.
+fn may_limit(rule: Rule, field: Str) -> Bool {
+  match rule.range {
+    some(bounds) => bounds.part == field
+    none => rule.source.split_in(between_names).has(field)
+  }
+}
+
+// Takes in a condition on a part's value. A refined type's own value is the part named "".
+fn Declaration.add(edit self, rule: Rule, part: Str) {
+  match range_of(rule, part) {
+    some(range) => @range = @range.intersection(range)
+    none => @other_condition = rule.source
+  }
+}
+
+// Returns the bounds that a condition puts on a part's value, if that's all it does.
 fn range_of(rule: Rule, part: Str) -> Range? {
   bounds = try rule.range
   if bounds.part != part or bounds.unit != :number { return none }
@@ -77,13 +93,7 @@ every wrapper of Field is Field {
   fn declaration() -> Declaration? {
     var declaration = Declaration {}
     for _<F> in Self { declaration = try F.declaration() }
-    for rule in Self.facts.rules {
-      match range_of(rule, "") {
-        some(range) => declaration.range = declaration.range.intersection(range)
-        none => declaration.other_condition = rule.source
-      }
-    }
-
+    for rule in Self.facts.rules { declaration.add(rule, "") }
     declaration
   }
 
