@@ -21,4 +21,5 @@
 - Where four places are on one circle, as in a grid, either diagonal may be used, but the same places always give the same one.
 - A step is refused if the range reaches more than 10^15 steps from zero, or the step is below the smallest normal float.
 - The limits of Int and i128, and the upper limit of u64, aren't part of a declared range.
+- A bound with more digits than a float keeps becomes an open end, at the nearest float.
 - Only a record's own fields can be named, and not those of a record inside it.

@@ -73,9 +73,19 @@ fn range_of(rule: Rule, part: Str) -> Range? {
 fn end_of(end: type_parts.End) -> End? {
   value = try end.words.replace("_", "").to_float()
 
-  // A very large integer may have been rounded outward, to a float that the type doesn't allow.
-  was_rounded = end.whole is some(whole) and value.to_int() != whole
+  // A bound with many digits may have been rounded outward, to a float that the type doesn't allow.
+  was_rounded = match end.whole {
+    some(whole) => value.to_int() != whole
+    none => significant_digits("{value}") != significant_digits(end.words)
+  }
+
   End { value, is_open: end.is_open or was_rounded }
+}
+
+// Returns "125" for -0.0125, 1_250 or 1.25e3.
+fn significant_digits(number: Str) -> List<u8> {
+  digits = number.lower_ascii().cut('e').0.bytes.filter(c => c.is_digit())
+  copy digits.trim_chars("0")
 }
 
 Optional<T: Field> is Field {

@@ -75,3 +75,24 @@ data Neighbors { x: F64, y: F64, size: Percent, size_2: u8, oversize: u8, label:
 test "conditions on other fields don't count, even if their names are alike" {
   expect levels<Neighbors>("size") == [0.0, 50.0, 100.0]
 }
+
+type Cents = Decimal(2)
+type Price = Cents where 0 <= it <= 9_999_999_999_999_999.99
+type Tally = u64 where it <= 9_999_999_999_999_999_999
+type Debt = i128 where -99_999_999_999_999_999_999 <= it <= 0
+
+test "a limit that rounds outward as a float doesn't let in the level beyond it" {
+  expect levels<Holding<Price>>(step: 5e15) == [0.0, 5e15]
+  expect levels<Holding<Tally>>(step: 5e18) == [0.0, 5e18]
+  expect levels<Holding<Debt>>(step: 5e19) == [-5e19, 0.0]
+}
+
+type Fee = Cents where 0.10 <= it <= 0.30
+type RoundTally = u64 where it <= 10_000_000_000_000_000_000
+type Trace = F64 where -2.50e-30 <= it <= 0.0
+
+test "a limit that a float prints exactly can itself be a level" {
+  expect levels<Holding<Fee>>(step: 0.1) == [0.1, 0.2, 0.3]
+  expect levels<Holding<RoundTally>>(step: 5e18) == [0.0, 5e18, 1e19]
+  expect levels<Holding<Trace>>(step: 2.5e-30) == [-2.5e-30, 0.0]
+}
