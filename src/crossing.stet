@@ -3,7 +3,8 @@ import ./point { Point }
 import ./survey { Site }
 
 pub fn crossing(below: Site, above: Site, level: F64) -> Point {
-  claim if below.reading < level <= above.reading { is_on_edge(result, below, above) }
+  claim never panics
+  claim if below.reading < level <= above.reading { is_at_level(result, below, above, level) }
 
   share = share_of_rise(below.reading, above.reading, level)
   point_between(below.position, above.position, share)
@@ -12,6 +13,8 @@ pub fn crossing(below: Site, above: Site, level: F64) -> Point {
 // Returns how far the level is from the low reading to the high one, from 0 to 1.
 fn share_of_rise(low: F64, high: F64, level: F64) -> F64 {
   claim if -1e50 <= low < level <= high <= 1e50 { 0.0 <= result <= 1.0 }
+  claim if -1e50 <= low < level <= high <= 1e50 { identical(result, (level - low) / (high - low)) }
+  claim if -1e50 <= low < level <= high <= 1e50 { reaches(low, high, result, level) }
   tested claim if low.is_finite() and high.is_finite() and low < level <= high {
     0.0 <= result <= 1.0
   }
@@ -33,15 +36,27 @@ fn point_between(from: Point, to: Point, share: F64) -> Point {
   }
 }
 
-// Whether the point is within 1e-6 of a point on the edge, in x and in y. Rounding grows with the
-// numbers, so this says nothing of readings beyond 1e50, or of a coordinate beyond 1e8.
-pub spec fn is_on_edge(point: Point, from: Site, to: Site) -> Bool {
+// Whether the point is within 1e-6, in x and in y, of the place on the edge where the reading
+// reaches the level. Rounding grows with the numbers, so this says nothing of readings beyond 1e50,
+// or of a coordinate beyond 1e8.
+pub spec fn is_at_level(point: Point, from: Site, to: Site, level: F64) -> Bool {
   if from.reading.abs() <= 1e50 and to.reading.abs() <= 1e50 {
-    any share: F64 {
-      0.0 <= share <= 1.0
-        and is_along(from.position.x, to.position.x, share, point.x)
-        and is_along(from.position.y, to.position.y, share, point.y)
-    }
+    is_at_share(point, from, to, (level - from.reading) / (to.reading - from.reading), level)
+  }
+}
+
+spec fn is_at_share(point: Point, from: Site, to: Site, share: F64, level: F64) -> Bool {
+  0.0 <= share <= 1.0
+    and reaches(from.reading, to.reading, share, level)
+    and is_along(from.position.x, to.position.x, share, point.x)
+    and is_along(from.position.y, to.position.y, share, point.y)
+}
+
+// Whether that share of the rise from low to high comes to the level. The error is measured against
+// the rise, so it's as strict for readings that barely differ.
+spec fn reaches(low: F64, high: F64, share: F64, level: F64) -> Bool {
+  if high - low >= 1e-50 {
+    ((high - low) * share - (level - low)).abs() <= (high - low) * 1e-14
   }
 }
 

@@ -26,3 +26,12 @@ test "a crossing is never beyond its edge's ends" (from: Point, to: Point, readi
   expect min(from.x, to.x) <= point.x <= max(from.x, to.x)
   expect min(from.y, to.y) <= point.y <= max(from.y, to.y)
 }
+
+// The claims say nothing of huge numbers, and their tolerance is wider than a tiny edge.
+test "a crossing is in proportion at any scale" {
+  length = F64(1).ldexp(each(-1000, -30, 30, 1019))
+  unit = F64(1).ldexp(each(-1074, -200, 200, 1022))
+  below = site(2.0 * length, 10.0 * length, -2.0 * unit)
+  above = site(10.0 * length, 6.0 * length, 2.0 * unit)
+  expect crossing(below, above, -unit) == Point { x: 4, y: 9 } * length
+}

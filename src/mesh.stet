@@ -1,5 +1,5 @@
 // Traces contour lines across a triangulated survey.
-import ./crossing { crossing, is_on_edge }
+import ./crossing { crossing, is_at_level }
 import ./delaunay { Triangle }
 import ./point { Point }
 import ./survey { Site }
@@ -133,10 +133,10 @@ pub spec fn Mesh.has_lines(self, lines: [Polyline], level: F64) -> Bool {
   }
 }
 
-// Whether the point is on an edge that the level crosses.
+// Whether the point is where the level crosses an edge.
 spec fn Mesh.has_vertex(self, point: Point, level: F64) -> Bool {
   any edge: Edge {
-    @is_crossed(edge, level) and is_on_edge(point, @sites[edge.below], @sites[edge.above])
+    @is_crossed(edge, level) and is_at_level(point, @sites[edge.below], @sites[edge.above], level)
   }
 }
 
