@@ -5,7 +5,7 @@
 pub module
 
 import ./src/delaunay
-import ./src/fields { Declaration }
+import ./src/fields { Declaration, number_in }
 import ./src/levels { choose }
 import ./src/mesh { Mesh }
 import ./src/point
@@ -52,7 +52,15 @@ pub fn draw<R: record of Field>(
   x: Str = "x",
   y: Str = "y",
 ) -> ContourMap fails Problem {
+  spec given = records.map(record => Row {
+    x: number_in(record, x),
+    y: number_in(record, y),
+    reading: number_in(record, reading),
+  })
+
   claim if succeeds { result.used + result.skipped == records.size }
+  claim if succeeds { result.used == given.count(row => survey.is_complete(row)) }
+  claim if succeeds { survey.are_sites_of(result.sites, given) }
   claim if succeeds {
     every contour in result.contours { result.declared_range.has(contour.level) }
   }
@@ -75,6 +83,7 @@ pub fn draw<R: record of Field>(
   xs = fields.column(records, x).values
   ys = fields.column(records, y).values
   rows = List.filled_by(records.size, i => Row { x: xs[i], y: ys[i], reading: readings.values[i] })
+  prove identical(rows, given)
   map_of(Survey.of(rows), readings.declaration, spacing, over)
 }
 
@@ -87,6 +96,8 @@ fn map_of(
   claim if succeeds {
     result.used == old found.used and result.skipped == old found.skipped
   }
+
+  claim if succeeds { identical(result.sites, old found.sites) }
 
   chosen = choose(range_to_cover(found, declaration, over), spacing)
   triangulated = Mesh.of(take found.sites)

@@ -23,6 +23,9 @@ pub trait Field reads {
 
 pub fn column<R: record of Field>(records: [R], name: Str) -> Column fails Problem {
   claim if succeeds { result.values.size == records.size }
+  claim if succeeds {
+    every i, record in records { identical(result.values[i], number_in(record, name)) }
+  }
 
   for part<F> in R {
     if part.name == name {
@@ -38,6 +41,14 @@ pub fn column<R: record of Field>(records: [R], name: Str) -> Column fails Probl
   }
 
   fail :no_such_field(name)
+}
+
+pub spec fn number_in<R: record of Field>(record: R, name: Str) -> F64? {
+  for part in R {
+    if part.name == name { return record[part].number() }
+  }
+
+  none
 }
 
 const between_names = ascii_set_where(c => not (c.is_letter() or c.is_digit() or c == '_'))

@@ -12,18 +12,26 @@ pub data Site { position: Point, reading: F64 }
 // The sites are all at different places, in order of x and then y.
 pub data Survey { sites: List<Site>, used: Size, skipped: Size }
 
-spec fn is_known(number: F64?) -> Bool { number is some(value) and not value.is_nan() }
-
-spec fn is_complete(row: Row) -> Bool {
-  is_known(row.x) and is_known(row.y) and is_known(row.reading)
-}
-
 pub fn Survey.of(rows: [Row]) -> Survey fails Problem {
   claim if succeeds { result.used + result.skipped == rows.size }
   claim if succeeds { result.used == rows.count(row => is_complete(row)) }
+  claim if succeeds { are_sites_of(result.sites, rows) }
+  claim fails == any row in rows { is_complete(row) and is_infinite(row) }
 
   var sites = List<Site>(), skipped = 0
   for index, row in rows {
+    invariant every site in sites {
+      site.is_finite() and any done in rows {
+        is_taken_at(done, site.position) and done.reading == site.reading
+      }
+    }
+
+    invariant every done in rows[..index] {
+      if is_complete(done) {
+        not is_infinite(done) and any site in sites { is_taken_at(done, site.position) }
+      }
+    }
+
     match row.site() {
       some(site) if site.is_finite() => sites.push(site)
       some(_) => fail :infinite_number(index)
@@ -59,15 +67,111 @@ fn Site.is_finite(self) -> Bool {
 
 // Sorting by the reading too keeps a mean's rounding from depending on the order of the records.
 fn merge_repeats(take sites: List<Site>) -> List<Site> {
+  proved require every site in sites { site.is_finite() }
+
+  claim every site in old sites {
+    any merged in result { merged.position == site.position }
+  }
+
+  claim every merged in result { is_among(merged, old sites) }
+  claim are_in_order(result)
+
   sites.sort_by(site => (site.position.x, site.position.y, site.reading))
-  sites.chunks_by(site => site.position).map(repeats => mean_of(repeats))
+  prove every site in sites { site.is_finite() }
+  prove every i in 1..sites.size {
+    is_before(sites[i - 1].position, sites[i].position)
+      or (sites[i - 1].position == sites[i].position and sites[i - 1].reading <= sites[i].reading)
+  }
+
+  var places = List<Site>(), first = 0
+  for last, site in sites {
+    invariant 0 <= first <= last and (last < sites.size or first == last)
+    invariant if last < sites.size {
+      sites[first].reading <= sites[last].reading
+        and every i in first..last + 1 { sites[i].position == sites[first].position }
+    }
+
+    invariant every i in 0..first {
+      any place in places { place.position == sites[i].position }
+    }
+
+    invariant every place in places { is_among(place, sites) }
+    invariant are_in_order(places)
+    invariant if places.size > 0 and first < sites.size {
+      is_before(places[places.size - 1].position, sites[first].position)
+    }
+
+    if last + 1 < sites.size and sites[last + 1].position == site.position { continue }
+    places.push(mean_of(sites[first..last + 1]))
+    first = last + 1
+  }
+
+  places
 }
 
 // The sites are at one place, in order of their readings.
 fn mean_of(repeats: [Site]) -> Site {
+  proved require repeats.size > 0 and every site in repeats { site.is_finite() }
+  proved require repeats[0].reading <= repeats[repeats.size - 1].reading
+
+  claim identical(result.position, repeats[0].position)
+  claim repeats[0].reading <= result.reading <= repeats[repeats.size - 1].reading
+
   (lowest, highest) = (repeats[0], repeats[repeats.size - 1])
   mean = repeats.sum(site => site.reading / F64(repeats.size))
 
   // Rounding could otherwise take the mean of equal readings past them, and out of their range.
   Site { position: lowest.position, reading: mean.clamp(lowest.reading, highest.reading) }
 }
+
+// The rest is for the claims.
+
+// Whether there's one site for each place where the reading was taken, and no other. A site's
+// reading has to be between two that were taken there, so if only one was, it's that one.
+pub spec fn are_sites_of(sites: [Site], rows: [Row]) -> Bool {
+  are_in_order(sites) and (every site in sites { comes_from(site, rows) }) and every row in rows {
+    if is_complete(row) {
+      any site in sites { is_taken_at(row, site.position) }
+    }
+  }
+}
+
+spec fn comes_from(site: Site, rows: [Row]) -> Bool {
+  (any row in rows {
+    is_taken_at(row, site.position) and row.reading is some(low) and low <= site.reading
+  })
+    and any row in rows {
+      is_taken_at(row, site.position) and row.reading is some(high) and site.reading <= high
+    }
+}
+
+spec fn is_among(merged: Site, sites: [Site]) -> Bool {
+  (any site in sites {
+    site.position == merged.position and site.reading <= merged.reading
+  })
+    and any site in sites {
+      site.position == merged.position and merged.reading <= site.reading
+    }
+}
+
+spec fn are_in_order(sites: [Site]) -> Bool {
+  every i in 1..sites.size { is_before(sites[i - 1].position, sites[i].position) }
+}
+
+spec fn is_before(a: Point, b: Point) -> Bool { a.x < b.x or (a.x == b.x and a.y < b.y) }
+
+spec fn is_taken_at(row: Row, position: Point) -> Bool {
+  row.x == position.x and row.y == position.y and is_known(row.reading)
+}
+
+pub spec fn is_complete(row: Row) -> Bool {
+  is_known(row.x) and is_known(row.y) and is_known(row.reading)
+}
+
+spec fn is_known(number: F64?) -> Bool { number is some(value) and not value.is_nan() }
+
+pub spec fn is_infinite(row: Row) -> Bool {
+  not (is_finite(row.x) and is_finite(row.y) and is_finite(row.reading))
+}
+
+spec fn is_finite(number: F64?) -> Bool { number is some(value) and value.is_finite() }

@@ -35,3 +35,13 @@ test "the measured range lies between the extreme readings" {
   expect Survey.of(rows).measured_range() == Range.open(-2, 9)
   expect not Survey.of([]).measured_range().has(0)
 }
+
+type Small = Int where 0 <= it <= 2
+
+// The claims only put a site's reading between two that were taken there.
+test "each site has the mean of its place's readings" (taken: List<(Small, Small, u8)>) {
+  for found in Survey.of(taken.map(((x, y, reading)) => row(F64(x), F64(y), F64(reading)))).sites {
+    here = taken.filter(((x, y, _)) => found.position == Point { x: F64(x), y: F64(y) })
+    expect found.reading.is_near(F64(here.sum(each => each.2)) / F64(here.size), 1e-9)
+  }
+}
