@@ -65,6 +65,11 @@ pub fn draw<R: record of Field>(
     every contour in result.contours { result.declared_range.has(contour.level) }
   }
 
+  // This keeps the levels inside the type's range even if none of that range could be read.
+  claim if succeeds and over is :measured {
+    every contour in result.contours { survey.is_between_readings(contour.level, result.sites) }
+  }
+
   claim if succeeds {
     every i in 1..result.contours.size { result.contours[i - 1].level < result.contours[i].level }
   }

@@ -39,6 +39,8 @@ pub fn draw_ph(samples: [Sample], spacing: Spacing, over: Span) -> ContourMap fa
     }
   }
 
+  claim if succeeds and over is :measured { levels_are_within(result, 0, 14) }
+
   contours.draw(samples, "ph", spacing, over)
 }
 
@@ -46,4 +48,39 @@ spec fn has_ph(sample: Sample) -> Bool { sample.ph is not none and not sample.x.
 
 spec fn is_at(sample: Sample, site: Site) -> Bool {
   site.position.x == sample.x and site.position.y == F64(sample.y)
+}
+
+// Each of these readings is limited in another way. The claims take their numbers from here, and
+// not from the range that `draw` reads.
+pub type Percent = Int where 0 <= it <= 100
+pub data Core { x: F64, y: F64, sand: Percent?, depth: u8 } where depth <= 30
+pub data Joined { x: F64, y: F64, moisture: u8, depth: u8 } where moisture <= 100 and depth <= 30
+pub data IfPresent { x: F64, y: F64, moisture: u8? } where if moisture is some(m) { m <= 100 }
+
+pub fn draw_sand(cores: [Core], spacing: Spacing, over: Span) -> ContourMap fails Problem {
+  claim if succeeds { levels_are_within(result, 0, 100) }
+
+  contours.draw(cores, "sand", spacing, over)
+}
+
+pub fn draw_depth(cores: [Core], spacing: Spacing, over: Span) -> ContourMap fails Problem {
+  claim if succeeds { levels_are_within(result, 0, 30) }
+
+  contours.draw(cores, "depth", spacing, over)
+}
+
+pub fn draw_joined(cores: [Joined], spacing: Spacing) -> ContourMap fails Problem {
+  claim if succeeds { levels_are_within(result, 0, 100) }
+
+  contours.draw(cores, "moisture", spacing, :declared)
+}
+
+pub fn draw_if_present(cores: [IfPresent], spacing: Spacing) -> ContourMap fails Problem {
+  claim if succeeds { levels_are_within(result, 0, 100) }
+
+  contours.draw(cores, "moisture", spacing, :declared)
+}
+
+spec fn levels_are_within(map: ContourMap, low: F64, high: F64) -> Bool {
+  every contour in map.contours { low <= contour.level <= high }
 }

@@ -81,15 +81,15 @@ fn range_of(rule: Rule, part: Str) -> Range? {
   range
 }
 
+// A bound with many digits may be rounded outward, to a float that the type doesn't allow. So an
+// end that was rounded is open.
 fn end_of(end: type_parts.End) -> End? {
-  value = try end.words.replace("_", "").to_float()
-
-  // A bound with many digits may have been rounded outward, to a float that the type doesn't allow.
-  was_rounded = match end.whole {
-    some(whole) => value.to_int() != whole
-    none => significant_digits("{value}") != significant_digits(end.words)
+  if end.whole is some(whole) {
+    return End { value: F64(whole), is_open: end.is_open or F64(whole).to_int() != whole }
   }
 
+  value = try end.words.replace("_", "").to_float()
+  was_rounded = significant_digits("{value}") != significant_digits(end.words)
   End { value, is_open: end.is_open or was_rounded }
 }
 

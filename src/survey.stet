@@ -44,9 +44,16 @@ pub fn Survey.of(rows: [Row]) -> Survey fails Problem {
 
 // Returns the numbers that are strictly between the lowest reading and the highest.
 pub fn Survey.measured_range(self) -> Range {
+  claim every number: F64 {
+    if result.has(number) { is_between_readings(number, @sites) }
+  }
+
   [first, ..] = @sites else return Range.open(0, 0)
   var low = first.reading, high = first.reading
   for site in @sites {
+    invariant low.is_nan() or any lowest in @sites { lowest.reading == low }
+    invariant high.is_nan() or any highest in @sites { highest.reading == high }
+
     low = min(low, site.reading)
     high = max(high, site.reading)
   }
@@ -152,6 +159,10 @@ spec fn is_among(merged: Site, sites: [Site]) -> Bool {
     and any site in sites {
       site.position == merged.position and merged.reading <= site.reading
     }
+}
+
+pub spec fn is_between_readings(number: F64, sites: [Site]) -> Bool {
+  (any site in sites { site.reading < number }) and any site in sites { number < site.reading }
 }
 
 spec fn are_in_order(sites: [Site]) -> Bool {
