@@ -60,6 +60,11 @@ pub data IfPresent { x: F64, y: F64, moisture: u8? } where if moisture is some(m
 pub fn draw_sand(cores: [Core], spacing: Spacing, over: Span) -> ContourMap fails Problem {
   claim if succeeds { levels_are_within(result, 0, 100) }
 
+  // A `draw` that refused everything would meet all the other claims.
+  claim if spacing is :at_most(count) and count >= 1 {
+    if every core in cores { core.x.is_finite() and core.y.is_finite() } { succeeds }
+  }
+
   contours.draw(cores, "sand", spacing, over)
 }
 

@@ -22,6 +22,7 @@ pub fn choose(range: Range, spacing: Spacing) -> List<F64> fails Problem {
   }
 
   claim if succeeds and spacing is :at_most(count) { result.size <= count }
+  claim if spacing is :at_most(count) { succeeds == (count >= 1 and range.is_bounded()) }
 
   low = range.low?.value else fail :unbounded_range
   high = range.high?.value else fail :unbounded_range

@@ -38,6 +38,10 @@ pub fn Range.has(self, number: F64) -> Bool {
   is_past_low and is_before_high
 }
 
+pub spec fn Range.is_bounded(self) -> Bool {
+  @low is some(low) and @high is some(high) and low.value.is_finite() and high.value.is_finite()
+}
+
 // Returns the numbers that are in both ranges.
 pub fn Range.intersection(self, other: Range) -> Range {
   claim every number: F64 { result.has(number) == (@has(number) and other.has(number)) }

@@ -16,6 +16,10 @@ pub fn Survey.of(rows: [Row]) -> Survey fails Problem {
   claim if succeeds { result.used + result.skipped == rows.size }
   claim if succeeds { result.used == rows.count(row => is_complete(row)) }
   claim if succeeds { are_sites_of(result.sites, rows) }
+  claim if succeeds {
+    every site in result.sites { site.reading.is_finite() }
+  }
+
   claim fails == any row in rows { is_complete(row) and is_infinite(row) }
 
   var sites = List<Site>(), skipped = 0
@@ -44,6 +48,7 @@ pub fn Survey.of(rows: [Row]) -> Survey fails Problem {
 
 // Returns the numbers that are strictly between the lowest reading and the highest.
 pub fn Survey.measured_range(self) -> Range {
+  claim if every site in @sites { site.reading.is_finite() } { result.is_bounded() }
   claim every number: F64 {
     if result.has(number) { is_between_readings(number, @sites) }
   }
