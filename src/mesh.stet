@@ -1,4 +1,5 @@
 // Traces contour lines across a triangulated survey.
+import ./chains { Chain, Edge }
 import ./crossing { crossing, is_at_level }
 import ./delaunay { Triangle }
 import ./point { Point }
@@ -11,10 +12,6 @@ pub data Mesh { sites: List<Site>, triangles: List<Triangle> }
 pub data Polyline { points: List<Point>, is_closed: Bool }
 
 pub data Contour { level: F64, lines: List<Polyline> }
-
-// An edge that a level crosses, by the positions of its sites. A reading that equals the level
-// counts as above it, so a line that enters a triangle always has exactly one way out.
-data Edge { below: Size, above: Size }
 
 // The sites have to be at different places, in order of x and then y.
 pub fn Mesh.of(take sites: List<Site>) -> Mesh {
@@ -55,30 +52,27 @@ fn Mesh.crossed_triangles(self, levels: [F64]) -> List<List<Size>> {
 fn Mesh.lines(self, crossed: [Size], level: F64) -> List<Polyline> {
   claim @has_lines(result, level)
 
-  var exits = Map<Edge, Edge>()
-  for index in crossed {
-    invariant @are_crossed(exits, level)
-
-    (entry, exit) = @passage(index, level)
-    exits[entry] = exit
-  }
-
-  // An open line has to be followed from its start, which is an edge that no triangle is left by.
-  // Once those lines are gone, the rest are loops, which can start anywhere.
-  entries = exits.keys()
-  led_to = Set.of(exits.values())
-  starts = entries.filter(edge => not led_to.has(edge)) + entries
-
   var lines = List<Polyline>()
-  for start in starts {
-    if not exits.has(start) { continue }
-
+  for chain in chains.join(@exits(crossed, level)) {
     // A line shrinks to one point around a peak that only just reaches the level.
-    line = @follow(edit exits, start, level)
+    line = @line(chain, level)
     if line.points.size > 1 { lines.push(line) }
   }
 
   lines
+}
+
+// Maps the edge by which the level enters each triangle to the one by which it leaves.
+fn Mesh.exits(self, crossed: [Size], level: F64) -> Map<Edge, Edge> {
+  claim @are_crossed(result, level)
+
+  var exits = Map<Edge, Edge>()
+  for index in crossed {
+    (entry, exit) = @passage(index, level)
+    if exits.put(entry, exit) is not none { panic("no two triangles are entered by the same edge") }
+  }
+
+  exits
 }
 
 // Returns the edges by which a level enters and leaves a triangle that it crosses.
@@ -99,24 +93,19 @@ fn Mesh.rising_side(self, corners: Triangle, level: F64) -> Edge {
   panic("the level crosses this triangle")
 }
 
-// Follows a line from an edge until it ends or closes, and removes its steps from `exits`.
-fn Mesh.follow(self, edit exits: Map<Edge, Edge>, start: Edge, level: F64) -> Polyline {
-  proved require exits.has(start) and @are_crossed(exits, level)
+fn Mesh.line(self, chain: Chain, level: F64) -> Polyline {
+  proved require every edge in chain { @is_crossed(edge, level) }
 
-  claim @are_crossed(exits, level)
   claim every point in result.points { @has_vertex(point, level) }
 
-  var points = [@vertex(start, level)].list(), edge = start
-  while exits.swap_remove(edge) is some(next) {
-    decreases exits.size
-
+  var points = List<Point>()
+  for edge in chain {
     // Edges that meet at a site on the level all give the same point.
-    edge = next
     point = @vertex(edge, level)
     if points.last() != point { points.push(point) }
   }
 
-  Polyline { points, is_closed: edge == start }
+  Polyline { points, is_closed: chain.first() == chain.last() }
 }
 
 fn Mesh.vertex(self, edge: Edge, level: F64) -> Point {
