@@ -82,6 +82,14 @@ pub fn draw<R: record of Field>(
     }
   }
 
+  claim if succeeds {
+    every contour in result.contours {
+      Mesh { sites: result.sites, triangles: result.triangles }.are_all_lines(
+        contour.lines, contour.level,
+      )
+    }
+  }
+
   claim if succeeds and spacing is :at_most(count) { result.contours.size <= count }
 
   readings = fields.column(records, reading)
@@ -98,6 +106,8 @@ fn map_of(
   spacing: Spacing,
   over: Span,
 ) -> ContourMap {
+  proved require every site in found.sites { site.reading.is_finite() }
+
   claim if succeeds {
     result.used == old found.used and result.skipped == old found.skipped
   }

@@ -82,7 +82,6 @@ fn follow(edit exits: Map<Edge, Edge>, start: Edge) -> Chain {
     invariant chain.size >= 1 and chain[0] == start and chain[chain.size - 1] == edge
     invariant is_part(exits, old exits) and exits.has(start) == (chain.size == 1)
     invariant edge == start or exits.has(edge) or not (old exits).has(edge)
-    invariant every entry, _ in old exits { exits.has(entry) or goes_on_from(chain, entry) }
     invariant every entry, exit in old exits {
       if (old exits).has(exit) {
         exits.has(entry)
