@@ -1,6 +1,6 @@
 # Notes
 ## Open questions
-- **Is a `claim` below a record part of its declared range?** It's taken not to be, since Stet only shows a library the claims of a type that some format reads, such as one that `is Json`. Those count as conditions. For any other type, `:declared` can give levels beyond a claim. The only way to stop that is to refuse `:declared` for every record that isn't `data`.
+- **Is a `claim` below a record part of its declared range?** It's taken not to be, since Stet only shows a library the claims of a type that some format reads, such as one that `is Json`. Those count as conditions that can't be read. For any other type, `:declared` can give levels beyond a claim. The only way to stop that is to refuse `:declared` for every record that isn't `data`.
 - **Should levels cover the readings, or the whole declared range?** Both lie inside the declared range. They cover the readings by default, since a field whose pH runs from 6.1 to 6.9 would get no lines from levels spread over 0 to 14. The caller can ask for the whole range.
 - **Is a number of levels exact?** Round, evenly spaced levels can't cover a range in every number, so it's taken as the most that the caller wants.
 - **Which side is a reading on when it equals the level?** It counts as above, so a line can pass through its point.
@@ -11,8 +11,9 @@
 2. The levels are strictly increasing.
 3. The points used plus the points skipped equal the number of records given.
 4. A missing reading never shapes the map, and a reading that was taken at a known place is never skipped.
-5. Each contour vertex lies on an edge of a triangle whose two corners fall on opposite sides of that level.
+5. Each contour vertex lies on an edge of a triangle whose two corners fall on opposite sides of that level, at the place where the level is reached.
 6. No line is left out or broken: each one closes on itself, or runs from one edge of the surveyed area to another.
+7. The sites are the places of the records that were used, with the readings that were taken there.
 
 ## Other rules
 - Fewer than three places, or places that are all on one line, give levels with no lines. That isn't a failure.

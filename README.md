@@ -52,21 +52,27 @@ The result has `contours` (each a `level` and its `lines`), `used`, `skipped`, t
 - **Absence.** A record is skipped if its reading or a coordinate is none or NaN. Otherwise an infinite one is refused.
 - **The declared range** is made of the plain bounds, such as `0.0 <= it <= 14.0`, on the field's type and on that field in the record's own `where`, and the limits of an integer type such as u8. Other conditions, such as `it.abs() <= 90.0`, aren't part of it. `:declared` is refused if the field's type has one of those, if one in the record's `where` names the field, or if the range lacks an end. So write `where moisture <= 100, depth <= 30` with a comma and not `and`, and put an optional field's bounds on the type inside it. A `claim` below a record usually can't be seen at all, so put a limit in a `where`.
 
-A million points take 2 to 7 seconds and about 500 MB.
+A million points take 2 to 7 seconds and up to 700 MB.
 
 ## What's proved
-For every map that `draw` returns:
-- Every level is inside the map's `declared_range`. Reading that range from your type is only tested.
-- The levels are strictly increasing, and there are no more than `:at_most` allows. That neighboring levels differ is checked as each is made, and a step that's too fine for floats is refused.
-- The points used plus the points skipped equal the number of records. The count of those used is the count of those whose three numbers are present. Reading the numbers from your records is only tested.
-- Each vertex belongs to an edge of one of the map's triangles, with one corner below the level and the other at or above it. It's within 0.000001 of that edge in x and in y, if coordinates are within ±1e8 and readings within ±1e50. For larger numbers, it's only tested to stay between the edge's ends.
+The proofs are checked for the record types in proved.stet. For every map that `draw` returns:
+- **Levels are in range.** Each is inside the map's `declared_range`. With `:measured`, each is also strictly between two readings, however little of your type's range could be read.
+- **No level is beyond a whole-number limit,** for four sample types: an optional percentage, a u8 that its record bounds, and, with `:declared`, two records whose conditions can't be read. Reading the limits of any other type, including float and Decimal bounds, is only tested.
+- **The levels are strictly increasing,** and there are no more than `:at_most` allows. That neighboring levels differ is checked as each is made, and a step that's too fine for floats is refused.
+- **The points used plus the points skipped equal the number of records.** Those used are the ones whose three numbers are present.
+- **There's one site for each place where the reading was taken, and no other.** Its reading is between the lowest and the highest that were taken there, so a lone reading is kept exactly. That the right numbers are read from a record is proved for an optional float over a float x and an Int y, and only tested for other fields.
+- **Each vertex is where an edge reaches the level.** The edge belongs to one of the map's triangles, with one corner below the level and the other at or above it. The vertex is within 0.000001 of the interpolated place in x and in y, if coordinates are within ±1e8 and readings within ±1e50. Larger numbers, and edges shorter than that tolerance, are only tested.
+- **No line is left out or broken, on the map's triangles.** Every triangle that a level cuts has its piece in one of that level's lines, unless the piece has no length. Every step of a line is such a piece. A line either closes, or starts and ends on edges that have a triangle on one side only. This relies on no two triangles lying on the same side of an edge that a level crosses, which is checked on every call, and would panic.
 
-The proofs are checked for the record type in proved.stet. They don't show that `draw` always returns, or that it returns any levels or lines.
+For the sample percentage, it's also proved that `:at_most` one or more levels is never refused if the coordinates are finite.
+
+The proofs don't show that `draw` never panics or always returns. They'd also allow a map with no levels or no triangles, which only the tests rule out.
 
 ## What's only tested
-- The levels are the round ones described above, by comparison with whole-number arithmetic.
-- The sites are the places of the records that were used, and records at one place give it their mean.
-- The triangles are a Delaunay triangulation with no gaps or overlaps, by brute force, including on grids, circles, lines and extreme coordinates.
-- Each vertex is at the right place along its edge, and no line is left out or broken, by comparison with contouring each triangle separately.
+- The levels are all of the round ones described above, by comparison with whole-number arithmetic.
+- A limit is kept or refused in each of some 20 ways of writing one (tests/declared.tests).
+- Records at one place give it their mean.
+- The triangles are a counterclockwise Delaunay triangulation of the sites, with no gaps or overlaps, by brute force, including on grids, circles, lines and extreme coordinates. So it's only tested that their border is the edge of the surveyed area, and that higher readings are on a line's left.
+- No piece of a line is drawn twice, by comparing the maps of scattered and crowded surveys with contouring each triangle separately (tests/lines.tests).
 - Neither skipped records nor the order of the records affect the lines.
 - Surveys of 100,000 points in five layouts give the lines of a known slope (test/large.stet).
