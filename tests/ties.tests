@@ -1,0 +1,36 @@
+// Readings are usually as round as the levels, so they often equal one. Such a reading counts as
+// above its level, and if it came out a hair lower, the line would move to other triangles.
+import contours { Field, Point }
+
+data Sample<T> { x: Int, y: Int, ph: T }
+
+// Each list has the readings that were taken at both ends of one column of a narrow plot.
+fn plot<T: Copy>(columns: [List<T>]) -> List<Sample<T>> {
+  var samples = List<Sample<T>>()
+  for x, readings in columns {
+    for ph in readings { samples += [Sample { x, y: 0, ph }, Sample { x, y: 1, ph }] }
+  }
+
+  samples
+}
+
+// A shelf that's at the level from x = 1 to x = 2 has its line along the lower side.
+fn expect_line_below_shelf<T: Field + Copy>(columns: [List<T>], level: F64) {
+  [contour] = contours.draw(plot(columns), "ph", :step(level)).contours else panic("one level")
+  expect contour.lines.map(line => line.points) == [[Point { x: 1, y: 1 }, Point { x: 1, y: 0 }]]
+}
+
+test "repeated readings whose mean is on a level count as above it" {
+  expect_line_below_shelf<F64>([[6.0], [6.1, 6.3], [6.1, 6.3], [6.4]], 6.2)
+}
+
+test "so do repeated whole numbers" {
+  repeats: List<Int> = [5, 6, 7, 7, 7, 8, 9]
+  expect_line_below_shelf<Int>([[6], repeats, repeats, [8]], 7)
+}
+
+test "the lowest place's mean isn't a level between the readings" {
+  expect contours.draw(plot<F64>([[6.1, 6.3], [6.5]]), "ph", :step(0.1)).contours
+      .map(contour => contour.level)
+    == [6.3, 6.4]
+}
