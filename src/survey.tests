@@ -38,10 +38,18 @@ test "the measured range lies between the extreme readings" {
 
 type Small = Int where 0 <= it <= 2
 
-// The claims only put a site's reading between two that were taken there.
-test "each site has the mean of its place's readings" (taken: List<(Small, Small, u8)>) {
-  for found in Survey.of(taken.map(((x, y, reading)) => row(F64(x), F64(y), F64(reading)))).sites {
+type Places = Int where 0 <= it <= 6
+
+// The claims only put a site's reading between two that were taken there. Here the readings are
+// counted in their last decimal place, so the true mean is one division of exact floats.
+test "each site has the float nearest to the mean of its place's readings" (
+  taken: List<(Small, Small, i16)>,
+  places: Places,
+) {
+  unit = Int(10).pow(places)
+  rows = taken.map(((x, y, units)) => row(F64(x), F64(y), F64(units) / F64(unit)))
+  for found in Survey.of(rows).sites {
     here = taken.filter(((x, y, _)) => found.position == Point { x: F64(x), y: F64(y) })
-    expect found.reading.is_near(F64(here.sum(each => each.2)) / F64(here.size), 1e-9)
+    expect found.reading == F64(here.sum(each => Int(each.2))) / F64(here.size * unit)
   }
 }

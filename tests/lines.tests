@@ -107,13 +107,12 @@ fn checked_map(stations: [Station], over: contours.Span) -> ContourMap {
   map
 }
 
-// No two stations are at one place, so that no rounded mean is a hair away from a level.
+// In a narrow plot, many stations share a place.
 fn scattered(seed: Int, size: Int, width: Int) -> List<Station> {
-  var rng = random.new(seed), places = Set<(Int, Int)>()
-  for _ in 0..size { places.add((rng.below(width), rng.below(width))) }
-  places.keys().map(((x, y)) => Station {
-    x,
-    y,
+  var rng = random.new(seed)
+  List.filled_by(size, _ => Station {
+    x: rng.below(width),
+    y: rng.below(width),
     height: if rng.below(8) == 0 { none } else { Height(rng.below(41)) },
   })
 }
@@ -124,7 +123,7 @@ test "a scattered survey has every line, whole" (seed: Int, size: Few, over: con
   _ = checked_map(scattered(seed, size, 1000), over)
 }
 
-test "a crowded survey, full of straight rows and ties, has every line" (
+test "a crowded survey, full of straight rows, ties and repeats, has every line" (
   seed: Int,
   size: Few,
   over: contours.Span,
