@@ -60,7 +60,7 @@ The proofs are checked for the record types in proved.stet. For every map that `
 - **No level is beyond a whole-number limit,** for four sample types: an optional percentage, a u8 that its record bounds, and, with `:declared`, two records whose conditions can't be read. Reading the limits of any other type, including float and Decimal bounds, is only tested.
 - **The levels are strictly increasing,** and there are no more than `:at_most` allows. That neighboring levels differ is checked as each is made, and a step that's too fine for floats is refused.
 - **The points used plus the points skipped equal the number of records.** Those used are the ones whose three numbers are present.
-- **There's one site for each place where the reading was taken, and no other.** Its reading is between the lowest and the highest that were taken there, so a lone reading is kept exactly. That the right numbers are read from a record is proved for an optional float over a float x and an Int y, and only tested for other fields.
+- **There's one site for each place where the reading was taken, and no other.** A lone reading is kept exactly. That a mean is between the lowest and highest readings at its place is checked on every call. That the right numbers are read from a record is proved for an optional float over a float x and an Int y, and only tested for other fields.
 - **Each vertex is where an edge reaches the level.** The edge belongs to one of the map's triangles, with one corner below the level and the other at or above it. The vertex is within 0.000001 of the interpolated place in x and in y, if coordinates are within ±1e8 and readings within ±1e50. Larger numbers, and edges shorter than that tolerance, are only tested.
 - **No line is left out or broken, on the map's triangles.** Every triangle that a level cuts has its piece in one of that level's lines, unless the piece has no length. Every step of a line is such a piece. A line either closes, or starts and ends on edges that have a triangle on one side only. This relies on no two triangles lying on the same side of an edge that a level crosses, which is checked on every call, and would panic.
 
@@ -71,7 +71,7 @@ The proofs don't show that `draw` never panics or always returns. They'd also al
 ## What's only tested
 - The levels are all of the round ones described above, by comparison with whole-number arithmetic.
 - A limit is kept or refused in each of some 20 ways of writing one (tests/declared.tests).
-- Records at one place give it their mean.
+- Records at one place give it the float that's nearest to their mean, by comparison with whole-number arithmetic.
 - The triangles are a counterclockwise Delaunay triangulation of the sites, with no gaps or overlaps, by brute force, including on grids, circles, lines and extreme coordinates. So it's only tested that their border is the edge of the surveyed area, and that higher readings are on a line's left.
 - No piece of a line is drawn twice, by comparing the maps of scattered and crowded surveys with contouring each triangle separately (tests/lines.tests).
 - Neither skipped records nor the order of the records affect the lines.

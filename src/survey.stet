@@ -1,4 +1,5 @@
 // Sorts the records into those that can go on the map and those that have to be skipped.
+import big { Integer }
 import ./point { Point }
 import ./problem { Problem }
 import ./range { Range }
@@ -77,7 +78,6 @@ fn Site.is_finite(self) -> Bool {
   @position.x.is_finite() and @position.y.is_finite() and @reading.is_finite()
 }
 
-// Sorting by the reading too keeps a mean's rounding from depending on the order of the records.
 fn merge_repeats(take sites: List<Site>) -> List<Site> {
   proved require every site in sites { site.is_finite() }
 
@@ -130,10 +130,27 @@ fn mean_of(repeats: [Site]) -> Site {
   claim repeats[0].reading <= result.reading <= repeats[repeats.size - 1].reading
 
   (lowest, highest) = (repeats[0], repeats[repeats.size - 1])
-  mean = repeats.sum(site => site.reading / F64(repeats.size))
+  if lowest.reading == highest.reading { return lowest }
 
-  // Rounding could otherwise take the mean of equal readings past them, and out of their range.
-  Site { position: lowest.position, reading: mean.clamp(lowest.reading, highest.reading) }
+  mean = decimal_mean(repeats.map(site => site.reading))
+  if not (lowest.reading <= mean <= highest.reading) { panic("a mean is between its readings") }
+  Site { position: lowest.position, reading: mean }
+}
+
+// Adds up the decimals that the numbers print as, and rounds only once. In floats, the mean of 6.1
+// and 6.3 is 6.199999999999999, which is on the wrong side of the level 6.2.
+fn decimal_mean(numbers: [F64]) -> F64 {
+  decimals = numbers.map(number => number.decimal_digits() else panic("a reading is finite"))
+  var places = 0
+  for (_, exponent) in decimals { places = max(places, -exponent) }
+
+  ten = Integer.from_int(10)
+  var total = Integer.from_int(0)
+  for (digits, exponent) in decimals {
+    total = total.add(ten.pow(exponent + places).mul_int(digits))
+  }
+
+  total.divide_to_float(ten.pow(places).mul_int(numbers.size)) else panic("a mean is finite")
 }
 
 // The rest is for the claims.

@@ -30,6 +30,19 @@ test "the mean of equal readings is that reading" {
   expect Survey.of(rows).sites == [site(0, 0, reading)]
 }
 
+test "the largest and smallest readings have a mean" {
+  (huge, tiny) = (F64.max_value(), 5e-324)
+  (a, b, mean) = each(
+    (1.5e308, 1.7e308, 1.6e308),
+    (-huge, huge, 0.0),
+    (tiny, 1e308, 5e307),
+    (tiny, 3.0 * tiny, 2.0 * tiny),
+    (huge.nextafter(0), huge, huge.nextafter(0)),
+  )
+
+  expect Survey.of([row(0, 0, a), row(0, 0, b)]).sites == [site(0, 0, mean)]
+}
+
 test "the measured range lies between the extreme readings" {
   rows = [row(0, 0, 5), row(1, 0, -2), row(2, 0, 9), row(none, 0, 99)]
   expect Survey.of(rows).measured_range() == Range.open(-2, 9)
