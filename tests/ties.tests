@@ -34,3 +34,14 @@ test "the lowest place's mean isn't a level between the readings" {
       .map(contour => contour.level)
     == [6.3, 6.4]
 }
+
+// The nearest F32 to 6.2 is 6.19999981.
+test "an F32 reading that's on a level counts as above it" {
+  expect_line_below_shelf<F32>([[6.0], [6.2], [6.2], [6.4]], 6.2)
+}
+
+test "the lowest and highest F32 readings aren't levels between the readings" {
+  expect contours.draw(plot<F32>([[6.2], [6.4]]), "ph", :step(0.1)).contours
+      .map(contour => contour.level)
+    == [6.3]
+}
