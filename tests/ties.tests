@@ -1,6 +1,6 @@
 // Readings are usually as round as the levels, so they often equal one. Such a reading counts as
 // above its level, and if it came out a hair lower, the line would move to other triangles.
-import contours { Field, Point }
+import contours { ContourMap, Field, Point }
 
 data Sample<T> { x: Int, y: Int, ph: T }
 
@@ -44,4 +44,24 @@ test "the lowest and highest F32 readings aren't levels between the readings" {
   expect contours.draw(plot<F32>([[6.2], [6.4]]), "ph", :step(0.1)).contours
       .map(contour => contour.level)
     == [6.3]
+}
+
+data Written<T> { x: T, y: T, value: T }
+type Coarse = Decimal(2)
+type Fine = Decimal(15)
+type Celsius = distinct F32 where -1000.0 <= it <= 1000.0
+
+// Each number is given in hundredths.
+fn map_in<T: Field>(taken: [(i16, i16, i16)], convert: fn(Int) -> T) -> ContourMap {
+  records =
+    taken.map(((x, y, value)) => Written { x: convert(x), y: convert(y), value: convert(value) })
+  ContourMap { ..contours.draw(records, "value"), declared_range: contours.Range {} }
+}
+
+test "the same figures give the same map, whatever type holds them" (taken: List<(i16, i16, i16)>) {
+  expected = map_in(taken, n => F64(n) / 100.0)
+  expect map_in(taken, n => F32(n) / 100.0) == expected
+  expect map_in(taken, n => some(Celsius(F32(n) / 100.0))) == expected
+  expect map_in(taken, n => Coarse.units(n)) == expected
+  expect map_in(taken, n => Fine.units(n * 10_000_000_000_000)) == expected
 }
