@@ -18,6 +18,7 @@
 ## Other rules
 - Fewer than three places, or places that are all on one line, give levels with no lines. That isn't a failure.
 - If there are no readings, or they're all equal, there are no levels between them.
+- An F32 reading or coordinate is taken as the decimal that it prints as, so 6.2 isn't 6.19999981.
 - A mean is taken of the decimals that the readings print as, so 6.1 and 6.3 give exactly the level 6.2.
 - A peak that only just reaches a level gets no line. A ridge that does gets one that runs out and back.
 - Where four places are on one circle, as in a grid, either diagonal may be used, but the same places always give the same one.

@@ -71,6 +71,7 @@ The proofs don't show that `draw` never panics or always returns. They'd also al
 ## What's only tested
 - The levels are all of the round ones described above, by comparison with whole-number arithmetic.
 - A limit is kept or refused in each of some 20 ways of writing one (tests/declared.tests).
+- The same figures give the same map in an F64, an F32 or a Decimal (tests/ties.tests).
 - Records at one place give it the float that's nearest to their mean, by comparison with whole-number arithmetic.
 - The triangles are a counterclockwise Delaunay triangulation of the sites, with no gaps or overlaps, by brute force, including on grids, circles, lines and extreme coordinates. So it's only tested that their border is the edge of the surveyed area, and that higher readings are on a line's left.
 - No piece of a line is drawn twice, by comparing the maps of scattered and crowded surveys with contouring each triangle separately (tests/lines.tests).

@@ -139,9 +139,11 @@ F64 is Field {
   fn number(self) -> F64? { self }
 }
 
+// An F32 is read as it prints, like its bounds. Widening 6.2 would give 6.19999981, which is on the
+// wrong side of the level 6.2.
 F32 is Field {
   fn declaration() -> Declaration? { Declaration {} }
-  fn number(self) -> F64? { F64(self) }
+  fn number(self) -> F64? { @shortest_f64() }
 }
 
 Int is Field {

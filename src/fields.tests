@@ -69,6 +69,12 @@ test "each built-in number is read, and the narrow integers declare their own li
   expect range_for(i8(3)) == Range.closed(F64(i8.min_value()), F64(i8.max_value()))
 }
 
+test "an F32 that isn't finite keeps its kind" {
+  records = [F32.nan(), F32.infinity(), -F32.infinity()].map(value => Single { value })
+  values = column(records, "value").values
+  expect values[0]?.is_nan() == true and values[1..] == [F64.infinity(), -F64.infinity()]
+}
+
 type Percent = Int where it >= 0 and it <= 100
 type Tilt = F64 where -100.0 <= it <= 100.0, it.abs() <= 90.0
 type Huge = Int where it > 0, it <= 9_007_199_254_740_995
