@@ -65,7 +65,8 @@ pub fn draw<R: record of Field>(
     every contour in result.contours { result.declared_range.has(contour.level) }
   }
 
-  // This keeps the levels inside the type's range even if none of that range could be read.
+  // This keeps the levels between the type's limits even if neither could be read. A level can
+  // still fall in a gap that the type leaves between them.
   claim if succeeds and over is :measured {
     every contour in result.contours { survey.is_between_readings(contour.level, result.sites) }
   }

@@ -53,8 +53,9 @@ pub spec fn number_in<R: record of Field>(record: R, name: Str) -> F64? {
 
 const between_names = ascii_set_where(c => not (c.is_letter() or c.is_digit() or c == '_'))
 
-// A record's condition can only reach a field by its name. This errs toward true, since the word
-// might be inside a string, but that only costs a refusal.
+// A record's condition can only reach a field by its name. A claim on all of `self` is different,
+// but Stet only shows us those that it has to prove from the other conditions. This errs toward
+// true, since the word might be inside a string, but that only costs a refusal.
 fn may_limit(rule: Rule, field: Str) -> Bool {
   match rule.range {
     some(bounds) => bounds.part == field
