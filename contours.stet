@@ -51,6 +51,7 @@ pub fn draw<R: record of Field>(
   over: Span = :measured,
   x: Str = "x",
   y: Str = "y",
+  max_levels: Int = 10_000,
 ) -> ContourMap fails Problem {
   spec given = records.map(record => Row {
     x: number_in(record, x),
@@ -92,6 +93,7 @@ pub fn draw<R: record of Field>(
   }
 
   claim if succeeds and spacing is :at_most(count) { result.contours.size <= count }
+  claim if succeeds and spacing is :step(_) { result.contours.size <= max_levels }
 
   readings = fields.column(records, reading)
   xs = fields.column(records, x).values

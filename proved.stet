@@ -13,8 +13,9 @@ pub fn draw_samples(
   over: Span,
   x: Str,
   y: Str,
+  max_levels: Int,
 ) -> ContourMap fails Problem {
-  contours.draw(samples, reading, spacing, over, x, y)
+  contours.draw(samples, reading, spacing, over, x, y, max_levels)
 }
 
 // The claims of `draw` read a record by the same code that it does. These name the fields instead.

@@ -8,6 +8,8 @@ pub type Problem =
   | step_too_fine(F64)
   | unbounded_range
   | unclear_range(Text)  // Holds the condition that isn't a plain bound.
+  // `low` and `high` are the ends of the range that the levels had to cover.
+  | too_many_levels(step: F64, max_levels: Int, low: F64, high: F64)
 
 Problem is Shown {
   fn text(self) -> Text {
@@ -20,6 +22,8 @@ Problem is Shown {
       :step_too_fine(step) => "levels that are {step} apart are too close to tell apart"
       :unbounded_range => "levels can't cover a range that lacks a lower or an upper bound"
       :unclear_range(condition) => "levels can't cover a range with the condition {condition}"
+      :too_many_levels(step, max_levels, low, high) =>
+        "a step of {step} from {low} to {high} gives more levels than max_levels, which is {max_levels}"
     }
   }
 }
