@@ -1,6 +1,5 @@
 # Notes
 ## Open questions
-- **Should `:step` have a limit on the number of levels?** It has none, so time and memory grow with the range. One stray reading of 10,000,000 among 16 records, at a step of 1, takes 8 seconds and 3 GB, and a larger one can use up the memory. So can `:declared` on an i32 or a u32, or a huge `:at_most`. The alternative is a `max_levels` argument, with a refusal beyond it.
 - **What about a type that allows a code for "missing", as in `it == -999.0 or 0.0 <= it <= 14.0`?** The code is contoured as a reading, and `:measured` then gives levels in the gap, such as -500, which the type rules out. The condition can't be read, so the alternative is to refuse `:measured` for all such conditions, including harmless ones like `it.abs() <= 90.0`.
 
 ## Rules that must always hold
@@ -11,6 +10,7 @@
 5. Each contour vertex lies on an edge of a triangle whose two corners fall on opposite sides of that level, at the place where the level is reached.
 6. No line is left out or broken: each one closes on itself, or runs from one edge of the surveyed area to another.
 7. The sites are the places of the records that were used, with the readings that were taken there.
+8. A map that's drawn with a step never has more levels than `max_levels`, and a step is only refused for too many levels when it has them. That refusal's time and memory don't grow with their number.
 
 ## Other rules
 - A `claim` below a record isn't part of its declared range, so `:declared` can give levels beyond one. Stet only shows a library the claims of a type that some format reads, such as one that `is Json`, and those count as conditions that can't be read.
@@ -26,7 +26,7 @@
 - A peak that only just reaches a level gets no line. A ridge that does gets one that runs out and back.
 - Where four places are on one circle, as in a grid, either diagonal may be used, but the same places always give the same one.
 - Levels are multiples of the decimal that the step prints as, so three steps of 0.1 are 0.3, but three of 1.0 / 3.0 are 0.9999999999999999.
-- A step is refused if the range reaches more than 10^15 steps from zero, or the step is below the smallest normal float.
+- A step is refused if the range reaches more than 10^15 steps from zero, or the step is below the smallest normal float. Those refusals, and those of a bad step or an unbounded range, come before any about `max_levels`, even one below 1.
 - The limits of Int and i128, and the upper limit of u64, aren't part of a declared range.
 - A bound with more digits than a float keeps becomes an open end, at the nearest float.
 - Only a record's own fields can be named, and not those of a record inside it.

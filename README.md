@@ -42,9 +42,10 @@ demo/main.stet reads a soil survey from CSV and prints a picture of it:
 
 | Argument | Default | Meaning |
 |-|-|-|
-| `spacing` | `:at_most(10)` | `:at_most(n)` uses the finest step of 1, 2, 2.5 or 5 times a power of ten that gives no more than n levels. `:step(s)` uses every multiple of s, however many there are, so use a count for data that may have wild outliers. |
+| `spacing` | `:at_most(10)` | `:at_most(n)` uses the finest step of 1, 2, 2.5 or 5 times a power of ten that gives no more than n levels. `:step(s)` uses every multiple of s. |
 | `over` | `:measured` | `:measured` keeps the levels strictly between the lowest and highest readings on the map. `:declared` spreads them over the whole declared range, so that different surveys share their levels. |
 | `x`, `y` | `"x"`, `"y"` | The fields that hold the coordinates, which should be on a plane and in one unit. |
+| `max_levels` | `10_000` | The most levels that a `:step` may give, which has to be at least 1. More are refused as `:too_many_levels(step, max_levels, low, high)`, where the last two are the ends of the range to be covered, so a stray reading shows up as one of them. `:at_most` takes no notice of it. |
 
 The result has `contours` (each a `level` and its `lines`), `used`, `skipped`, the `declared_range`, and the `sites` and `triangles` that the lines were drawn over. A line has `points` and `is_closed`. Higher readings are on its left, and a closed one ends by repeating its first point. Lines reach to the points' convex hull, where long, thin triangles can bend them or carry them along the border, as on a grid that's turned from the axes.
 
@@ -58,11 +59,13 @@ A million points take 2 to 7 seconds and up to 700 MB.
 The proofs are checked for the record types in proved.stet. For every map that `draw` returns:
 - **Levels are in range.** Each is inside the map's `declared_range`. With `:measured`, each is also strictly between two readings, however little of your type's range could be read. If your type rules out numbers between those two, a level may be one of them.
 - **No level is beyond a whole-number limit,** for four sample types: an optional percentage, a u8 that its record bounds, and two records whose conditions can't be read, for which `:declared` is refused. Reading the limits of any other type, including float and Decimal bounds, is only tested.
-- **The levels are strictly increasing,** and there are no more than `:at_most` allows. That neighboring levels differ is checked as each is made, and a step that's too fine for floats is refused.
+- **The levels are strictly increasing,** and there are no more than `:at_most` allows, or than `max_levels` with a `:step`. That neighboring levels differ is checked as each is made, and a step that's too fine for floats is refused.
 - **The points used plus the points skipped equal the number of records.** Those used are the ones whose three numbers are present.
 - **There's one site for each place where the reading was taken, and no other.** A lone reading is kept exactly. That a mean is between the lowest and highest readings at its place is checked on every call. That the right numbers are read from a record is proved for an optional float over a float x and an Int y, and only tested for other fields.
 - **Each vertex is where an edge reaches the level.** The edge belongs to one of the map's triangles, with one corner below the level and the other at or above it. The vertex is within 0.000001 of the interpolated place in x and in y, if coordinates are within ±1e8 and readings within ±1e50. Larger numbers, and edges shorter than that tolerance, are only tested.
 - **No line is left out or broken, on the map's triangles.** Every triangle that a level cuts has its piece in one of that level's lines, unless the piece has no length. Every step of a line is such a piece. A line either closes, or starts and ends on edges that have a triangle on one side only. This relies on no two triangles lying on the same side of an edge that a level crosses, which is checked on every call, and would panic.
+
+For one sample record, it's proved that if a call is refused for too many levels, any map that it gives with another limit does have more than the first allowed. That a high enough limit gives a map at all is only tested.
 
 For the sample percentage, it's also proved that `:at_most` one or more levels is never refused if the coordinates are finite.
 
@@ -70,6 +73,7 @@ The proofs don't show that `draw` never panics or always returns. They'd also al
 
 ## What's only tested
 - The levels are all of the round ones described above, by comparison with whole-number arithmetic.
+- A step is drawn with a limit of exactly its number of levels, and refused with one less (tests/limit.tests). The refusal doesn't make the levels, even if there are 10^15 of them.
 - A limit is kept or refused in each of some 20 ways of writing one (tests/declared.tests).
 - The same figures give the same map in an F64, an F32 or a Decimal (tests/ties.tests).
 - Records at one place give it the float that's nearest to their mean, by comparison with whole-number arithmetic.

@@ -43,7 +43,7 @@ pub data ContourMap {
 }
 
 // Contours the field named by `reading`, over the fields named by `x` and `y`. A record is skipped
-// if any of the three is none or NaN.
+// if any of the three is none or NaN. A step that would give more than `max_levels` is refused.
 pub fn draw<R: record of Field>(
   records: [R],
   reading: Str,
@@ -100,7 +100,7 @@ pub fn draw<R: record of Field>(
   ys = fields.column(records, y).values
   rows = List.filled_by(records.size, i => Row { x: xs[i], y: ys[i], reading: readings.values[i] })
   prove identical(rows, given)
-  map_of(Survey.of(rows), readings.declaration, spacing, over)
+  map_of(Survey.of(rows), readings.declaration, spacing, over, max_levels)
 }
 
 fn map_of(
@@ -108,6 +108,7 @@ fn map_of(
   declaration: Declaration,
   spacing: Spacing,
   over: Span,
+  max_levels: Int,
 ) -> ContourMap {
   proved require every site in found.sites { site.reading.is_finite() }
 
@@ -117,7 +118,7 @@ fn map_of(
 
   claim if succeeds { identical(result.sites, old found.sites) }
 
-  chosen = choose(range_to_cover(found, declaration, over), spacing)
+  chosen = choose(range_to_cover(found, declaration, over), spacing, max_levels)
   triangulated = Mesh.of(take found.sites)
   ContourMap {
     contours: triangulated.contours(chosen),

@@ -18,6 +18,24 @@ pub fn draw_samples(
   contours.draw(samples, reading, spacing, over, x, y, max_levels)
 }
 
+// A limit only refuses a map that has more levels than it allows.
+pub proof fn too_many_is_true(
+  samples: [Sample],
+  reading: Str,
+  spacing: Spacing,
+  over: Span,
+  limit: Int,
+  other_limit: Int,
+) {
+  claim if draw_samples(samples, reading, spacing, over, "x", "y", limit) fails :too_many_levels(
+    ..
+  ) {
+    if draw_samples(samples, reading, spacing, over, "x", "y", other_limit) returns map {
+      map.contours.size > limit
+    }
+  }
+}
+
 // The claims of `draw` read a record by the same code that it does. These name the fields instead.
 pub fn draw_ph(samples: [Sample], spacing: Spacing, over: Span) -> ContourMap fails Problem {
   claim if succeeds { result.used == samples.count(sample => has_ph(sample)) }

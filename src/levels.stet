@@ -16,12 +16,14 @@ pub spec fn is_increasing(levels: [F64]) -> Bool {
   every i in 1..levels.size { levels[i - 1] < levels[i] }
 }
 
-pub fn choose(range: Range, spacing: Spacing) -> List<F64> fails Problem {
+// `max_levels` only limits a step, since a count is its own limit.
+pub fn choose(range: Range, spacing: Spacing, max_levels: Int) -> List<F64> fails Problem {
   claim if succeeds {
     is_increasing(result) and every level in result { range.has(level) }
   }
 
   claim if succeeds and spacing is :at_most(count) { result.size <= count }
+  claim if succeeds and spacing is :step(_) { result.size <= max_levels }
   claim if spacing is :at_most(count) { succeeds == (count >= 1 and range.is_bounded()) }
 
   low = range.low?.value else fail :unbounded_range
@@ -35,13 +37,17 @@ pub fn choose(range: Range, spacing: Spacing) -> List<F64> fails Problem {
     }
     :step(step) => {
       if not step.is_finite() or step <= 0.0 { fail :bad_step(step) }
-      multiples(range, low, high, step) else fail :step_too_fine(step)
+      found = Multiples.within(range, low, high, step) else fail :step_too_fine(step)
+      if max_levels < 1 { fail :bad_count(max_levels) }
+      if found.count() > max_levels { fail :too_many_levels(step, max_levels, low, high) }
+      found.levels() else fail :step_too_fine(step)
     }
   }
 }
 
 fn round_levels(range: Range, low: F64, high: F64, count: Int) -> List<F64> {
   require count >= 1
+  proved require range.is_bounded()
 
   claim is_increasing(result) and every level in result { range.has(level) }
   claim result.size <= count
@@ -52,9 +58,8 @@ fn round_levels(range: Range, low: F64, high: F64, count: Int) -> List<F64> {
   for power in too_fine.log10().floor().to_int_clamped(-308, 308)..=308 {
     for tenths in round_steps {
       step = F64.from_decimal(tenths, power - 1)
-      if multiples(range, low, high, step) is some(levels) and levels.size <= count {
-        return levels
-      }
+      found = Multiples.within(range, low, high, step) else continue
+      if found.count() <= count and found.levels() is some(levels) { return levels }
     }
   }
 
@@ -62,11 +67,15 @@ fn round_levels(range: Range, low: F64, high: F64, count: Int) -> List<F64> {
   if range.has(0.0) { [0.0] } else { [] }
 }
 
+// The multiples of a step, from `first` times it to `last` times it. They can be counted without
+// being made. The step prints as `digits` times ten to the `exponent`.
+type Multiples { step: F64, digits: Int, exponent: Int, first: Int, last: Int }
+
 // Returns the multiples of the step that are in the range, whose ends are low and high. Returns
 // none if floats that large can't be trusted to tell them apart.
-fn multiples(range: Range, low: F64, high: F64, step: F64) -> List<F64>? {
-  claim if result is some(levels) {
-    is_increasing(levels) and every level in levels { range.has(level) }
+fn Multiples.within(range: Range, low: F64, high: F64, step: F64) -> Multiples? {
+  claim if result is some(found) and found.count() > 0 {
+    range.has(found.at(found.first)) and range.has(found.at(found.last))
   }
 
   if step < F64.smallest_normal() { return none }
@@ -74,15 +83,39 @@ fn multiples(range: Range, low: F64, high: F64, step: F64) -> List<F64>? {
   first = try (low / step).floor().to_int(-most_steps_from_zero, most_steps_from_zero)
   last = try (high / step).ceil().to_int(-most_steps_from_zero, most_steps_from_zero)
 
-  var levels = List<F64>()
-  for index in first..last + 1 {
-    // Multiplying in decimal makes three steps of 0.1 come to 0.3, and not 0.30000000000000004.
-    level = match digits.checked_mul(index) {
-      some(product) => F64.from_decimal(product, exponent)
-      none => step * F64(index)
-    }
+  // Those were rounded outward, so a multiple or two at each end may be outside the range.
+  var found = Multiples { step, digits, exponent, first, last }
+  while found.count() > 0 and not range.has(found.at(found.first)) { found.first += 1 }
+  while found.count() > 0 and not range.has(found.at(found.last)) { found.last -= 1 }
+  found
+}
 
-    if not range.has(level) { continue }
+fn Multiples.count(self) -> Int { max(@last - @first + 1, 0) }
+
+// Multiplying in decimal makes three steps of 0.1 come to 0.3, and not 0.30000000000000004.
+fn Multiples.at(self, index: Int) -> F64 {
+  match @digits.checked_mul(index) {
+    some(product) => F64.from_decimal(product, @exponent)
+    none => @step * F64(index)
+  }
+}
+
+// Returns none if two neighbors run together.
+fn Multiples.levels(self) -> List<F64>? {
+  proved require @count() == 0 or not @at(@first).is_nan()
+
+  claim if result is some(levels) { levels.size == @count() and is_increasing(levels) }
+  claim if result is some(levels) {
+    every level in levels { @at(@first) <= level <= @at(@last) }
+  }
+
+  var levels = List<F64>()
+  for index in @first..@last + 1 {
+    invariant levels.size == index - @first
+    invariant if levels.size > 0 { identical(levels[levels.size - 1], @at(index - 1)) }
+    invariant every level in levels { @at(@first) <= level <= @at(index - 1) }
+
+    level = @at(index)
     if levels.last() is some(previous) and not (previous < level) { return none }
     levels.push(level)
   }

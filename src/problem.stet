@@ -23,7 +23,7 @@ Problem is Shown {
       :unbounded_range => "levels can't cover a range that lacks a lower or an upper bound"
       :unclear_range(condition) => "levels can't cover a range with the condition {condition}"
       :too_many_levels(step, max_levels, low, high) =>
-        "a step of {step} from {low} to {high} gives more levels than max_levels, which is {max_levels}"
+        "a step of {step} from {low} to {high} gives more levels than max_levels ({max_levels})"
     }
   }
 }
