@@ -105,6 +105,25 @@ pub fn draw_if_present(cores: [IfPresent], spacing: Spacing) -> ContourMap fails
   contours.draw(cores, "moisture", spacing, :declared)
 }
 
+// These allow a code as well as a pH, and nothing between the two.
+pub type CodedPh = F64 where it == -999.0 or 0.0 <= it <= 14.0
+pub data Logged { x: F64, y: F64, ph: CodedPh? }
+pub data Filed { x: F64, y: F64, ph: F64 } where ph == -999.0 or 0.0 <= ph <= 14.0
+
+pub fn draw_logged(records: [Logged], spacing: Spacing, over: Span, max_levels: Int) -> ContourMap
+    fails Problem {
+  claim fails
+
+  contours.draw(records, "ph", spacing, over, max_levels: max_levels)
+}
+
+pub fn draw_filed(records: [Filed], spacing: Spacing, over: Span, max_levels: Int) -> ContourMap
+    fails Problem {
+  claim fails
+
+  contours.draw(records, "ph", spacing, over, max_levels: max_levels)
+}
+
 spec fn levels_are_within(map: ContourMap, low: F64, high: F64) -> Bool {
   every contour in map.contours { low <= contour.level <= high }
 }
