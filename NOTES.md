@@ -1,6 +1,6 @@
 # Notes
 ## Open questions
-- **What about a type that allows a code for "missing", as in `it == -999.0 or 0.0 <= it <= 14.0`?** The code is contoured as a reading, and `:measured` then gives levels in the gap, such as -500, which the type rules out. The condition can't be read, so the alternative is to refuse `:measured` for all such conditions, including harmless ones like `it.abs() <= 90.0`.
+None.
 
 ## Rules that must always hold
 1. Every level lies inside the reading's declared range. Where a `where` may limit the reading in a way that can't be read, levels stay between the readings, or the call is refused.
@@ -11,9 +11,10 @@
 6. No line is left out or broken: each one closes on itself, or runs from one edge of the surveyed area to another.
 7. The sites are the places of the records that were used, with the readings that were taken there.
 8. A map that's drawn with a step never has more levels than `max_levels`, and a step is only refused for too many levels when it has them. That refusal's time and memory don't grow with their number.
+9. A reading is never drawn, over either span, if a condition on it can't be read and has the word `or`.
 
 ## Other rules
-- A `claim` below a record isn't part of its declared range, so `:declared` can give levels beyond one. Stet only shows a library the claims of a type that some format reads, such as one that `is Json`, and those count as conditions that can't be read.
+- A `claim` below a record isn't part of its declared range, so `:declared` can give levels beyond one. Stet only shows a library the claims of a type that some format reads, such as one that `is Json`, and those count as conditions that can't be read, so one with an `or` refuses both spans.
 - Levels cover the readings by default, and the whole declared range on request.
 - A number of levels is the most that the caller wants.
 - A reading on a level counts as above it, so a line can pass through its point.
@@ -29,5 +30,7 @@
 - A step is refused if the range reaches more than 10^15 steps from zero, or the step is below the smallest normal float. Those refusals, and those of a bad step or an unbounded range, come before any about `max_levels`, even one below 1.
 - The limits of Int and i128, and the upper limit of u64, aren't part of a declared range.
 - A bound with more digits than a float keeps becomes an open end, at the nearest float.
+- If several conditions can't be read, both spans name the last that has an `or`. If none has, `:declared` names the last.
+- The word `or` and a field's name are looked for in a condition's text, so they count inside a string too, but not in a comment or the condition's message.
 - Only a record's own fields can be named, and not those of a record inside it.
 - A refined record, such as `Sample where it.ph <= 7.0`, has to be passed as `draw<Sample>`, and its extra condition isn't seen.

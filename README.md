@@ -52,6 +52,7 @@ The result has `contours` (each a `level` and its `lines`), `used`, `skipped`, t
 - **Fields.** A reading or a coordinate can be a float, an integer or a Decimal, refined, distinct or optional. The record's other fields can be anything. A `data` record needs nothing more. One that's declared with `type` has private fields, so it has to say `Sample is contours.Field { may read }`.
 - **Absence.** A record is skipped if its reading or a coordinate is none or NaN. Otherwise an infinite one is refused. A code such as -999 counts as a reading, so change it to none first.
 - **The declared range** is made of the plain bounds, such as `0.0 <= it <= 14.0`, on the field's type and on that field in the record's own `where`, and the limits of an integer type such as u8. Other conditions, such as `it.abs() <= 90.0`, aren't part of it. `:declared` is refused if the field's type has one of those, if one in the record's `where` names the field, or if the range lacks an end. So write `where moisture <= 100, depth <= 30` with a comma and not `and`, and put an optional field's bounds on the type inside it. A `claim` below a record usually can't be seen at all, so put a limit in a `where`.
+- **A gap.** If one of those other conditions has the word `or`, as `it == -999.0 or 0.0 <= it <= 14.0` does, `:measured` is refused too, whatever the readings are. A gap that's written some other way, such as `it is -999 | 0..=14` or in a function that the condition calls, isn't seen, and `:measured` may put levels in it.
 
 A million points take 2 to 7 seconds and up to 700 MB.
 
@@ -64,6 +65,8 @@ The proofs are checked for the record types in proved.stet. For every map that `
 - **There's one site for each place where the reading was taken, and no other.** A lone reading is kept exactly. That a mean is between the lowest and highest readings at its place is checked on every call. That the right numbers are read from a record is proved for an optional float over a float x and an Int y, and only tested for other fields.
 - **Each vertex is where an edge reaches the level.** The edge belongs to one of the map's triangles, with one corner below the level and the other at or above it. The vertex is within 0.000001 of the interpolated place in x and in y, if coordinates are within ±1e8 and readings within ±1e50. Larger numbers, and edges shorter than that tolerance, are only tested.
 - **No line is left out or broken, on the map's triangles.** Every triangle that a level cuts has its piece in one of that level's lines, unless the piece has no length. Every step of a line is such a piece. A line either closes, or starts and ends on edges that have a triangle on one side only. This relies on no two triangles lying on the same side of an edge that a level crosses, which is checked on every call, and would panic.
+
+For two sample records with an `or`, one in the field's type and one in the record's `where`, it's proved that every call is refused. Other places for an `or`, and which condition is named, are only tested (tests/gaps.tests).
 
 For one sample record, it's proved that if a call is refused for too many levels, any map that it gives with another limit does have more than the first allowed. That a high enough limit gives a map at all is only tested.
 

@@ -67,7 +67,7 @@ pub fn draw<R: record of Field>(
   }
 
   // This keeps the levels between the type's limits even if neither could be read. A level can
-  // still fall in a gap that the type leaves between them.
+  // still fall in a gap that the type leaves between them, if that's written without an `or`.
   claim if succeeds and over is :measured {
     every contour in result.contours { survey.is_between_readings(contour.level, result.sites) }
   }
@@ -131,12 +131,14 @@ fn map_of(
 }
 
 fn range_to_cover(found: Survey, declaration: Declaration, over: Span) -> Range fails Problem {
+  // Levels that only kept to the bounds might be numbers that this condition rules out. So might
+  // levels between the readings, if it leaves a gap.
+  if declaration.other_condition is some(condition) {
+    if over is :declared or declaration.may_have_gap() { fail :unclear_range(condition) }
+  }
+
   match over {
     :measured => declaration.range.intersection(found.measured_range())
-    :declared => {
-      // Levels that only kept to the bounds might be numbers that this condition rules out.
-      if declaration.other_condition is some(condition) { fail :unclear_range(condition) }
-      declaration.range
-    }
+    :declared => declaration.range
   }
 }

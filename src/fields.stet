@@ -8,7 +8,14 @@ import ./range { End, Range }
 pub data Declaration {
   range: Range = Range {},
   // The source of a condition that isn't a plain bound, and so may rule out more than `range` does.
+  // It's one with an `or`, if any has one.
   other_condition: Text? = none,
+}
+
+// Whether numbers between two allowed ones may be ruled out, as by `it == -999.0 or it >= 0.0`. We
+// can't tell what a condition allows, so this goes by the word `or` alone.
+pub fn Declaration.may_have_gap(self) -> Bool {
+  @other_condition is some(condition) and has_word(condition, "or")
 }
 
 // One field of all the records, in their order. A value is none where the field is absent.
@@ -53,13 +60,25 @@ pub spec fn number_in<R: record of Field>(record: R, name: Str) -> F64? {
 
 const between_names = ascii_set_where(c => not (c.is_letter() or c.is_digit() or c == '_'))
 
+// This doesn't use `split_in`, since the prover can't follow that through a long condition.
+fn has_word(source: Str, word: Str) -> Bool {
+  for start in 0..=source.size - word.size {
+    end = start + word.size
+    starts_word = start == 0 or between_names.has(source[start - 1])
+    ends_word = end == source.size or between_names.has(source[end])
+    if starts_word and ends_word and source.bytes[start..end] == word.bytes { return true }
+  }
+
+  false
+}
+
 // A record's condition can only reach a field by its name. A claim on all of `self` is different,
 // but Stet only shows us those that it has to prove from the other conditions. This errs toward
 // true, since the word might be inside a string, but that only costs a refusal.
 fn may_limit(rule: Rule, field: Str) -> Bool {
   match rule.range {
     some(bounds) => bounds.part == field
-    none => rule.source.split_in(between_names).has(field)
+    none => has_word(rule.source, field)
   }
 }
 
@@ -67,7 +86,7 @@ fn may_limit(rule: Rule, field: Str) -> Bool {
 fn Declaration.add(edit self, rule: Rule, part: Str) {
   match range_of(rule, part) {
     some(range) => @range = @range.intersection(range)
-    none => @other_condition = rule.source
+    none => if has_word(rule.source, "or") or not @may_have_gap() { @other_condition = rule.source }
   }
 }
 

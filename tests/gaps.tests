@@ -1,5 +1,6 @@
 // A reading whose condition has an `or` is never drawn, since a level could fall in its gap.
 import contours { Field, Spacing, Span }
+import json { Json }
 
 type Coded = F64 where it == -999.0 or 0.0 <= it <= 14.0
 type Coordinate = Int where 0 <= it <= 8
@@ -12,7 +13,9 @@ fn square<T: Copy>(readings: [T; 4]) -> List<Station<T>> {
 }
 
 test "a pH that may be a code is refused" {
-  expect contours.draw(square<Coded>([5, 7, 5, -999]), "ph") fails :unclear_range(coded)
+  last: Coded = each(-999.0, 6.0)
+  expect contours.draw(square<Coded>([5, 7, 5, last]), "ph") fails :unclear_range(coded)
+  expect contours.draw(square<Coded?>([5.0, 7.0, 5.0, last]), "ph") fails :unclear_range(coded)
 }
 
 type Acid = Coded where it < 7.0
@@ -54,4 +57,58 @@ test "an `or` of the record's that names the field is refused whatever the readi
 ) {
   expect is_refused(alone, "ph == -999.0 or 0.0 <= ph <= 14.0")
   expect is_refused(with_other, "x > 0 or ph <= 14")
+}
+
+test "a record's condition that allows a code is refused" {
+  records = square<F64>([5, 7, 5, each(-999.0, 6.0)])
+    .map(station => InRecord { x: station.x, y: station.y, ph: station.ph })
+  expect is_refused(records, "ph == -999.0 or 0.0 <= ph <= 14.0")
+}
+
+type OrFirst = F64 where it == -999.0 or it >= 0.0, it.abs() <= 999.0
+type OrLast = F64 where it.abs() <= 999.0, it == -999.0 or it >= 0.0
+type OrBeneath = Coded where it.abs() <= 999.0
+data OrInType { x: F64, y: F64, ph: Coded } where ph.abs() <= 999.0
+
+test "of several conditions that can't be read, the one with the `or` is named" {
+  expect is_refused(square<OrFirst>([5, 7, 5, 6]), "it == -999.0 or it >= 0.0")
+  expect is_refused(square<OrLast>([5, 7, 5, 6]), "it == -999.0 or it >= 0.0")
+  expect is_refused(square<OrBeneath>([5, 7, 5, 6]), coded)
+  expect is_refused(List<OrInType>(), coded)
+}
+
+pub type Claimed { x: F64, y: F64, ph: F64 }
+  claim @ph == -999.0 or @ph >= 0.0
+
+Claimed is Json
+Claimed is Field { may read }
+
+test "an `or` in a claim is refused too, on a type that a format reads" {
+  expect is_refused([Claimed { x: 0, y: 0, ph: 5 }], "@ph == -999.0 or @ph >= 0.0")
+}
+
+type Tilt = F64 where it.abs() <= 90.0, "must be level, or nearly"
+data Soil { x: F64, y: F64, sand: F64, clay: F64 = 20 } where sand + clay <= 100.0
+data Well { x: F64, y: F64, floor: F64 = 0, depth: F64 } where floor <= depth
+data Roving { x: F64, y: F64, depth: F64 } where x == -999.0 or x >= 0.0
+
+fn levels<R: record of Field>(records: [R], reading: Str) -> List<F64> {
+  contours.draw(records, reading, :step(5)).contours.map(contour => contour.level)
+}
+
+test "any other condition that can't be read is still drawn" {
+  taken = square<F64>([10, 30, 25, 25]).map(station => (F64(station.x), F64(station.y), station.ph))
+  expected = [15.0, 20.0, 25.0]
+  expect levels(square<Tilt>([10, 30, 25, 25]), "ph") == expected
+  expect levels(taken.map(((x, y, sand)) => Soil { x, y, sand }), "sand") == expected
+  expect levels(taken.map(((x, y, depth)) => Well { x, y, depth }), "depth") == expected
+  expect levels(taken.map(((x, y, depth)) => Roving { x, y, depth }), "depth") == expected
+}
+
+type Steep = Tilt where it.abs() >= 45.0
+
+test "with no `or`, the last condition that can't be read is named" {
+  expect contours.draw(List<Station<Steep>>(), "ph", over: :declared) fails :unclear_range(
+    "it.abs() >= 45.0"
+  )
 }
