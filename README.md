@@ -50,15 +50,45 @@ demo/main.stet reads a soil survey from CSV and prints a picture of it:
 The result has `contours` (each a `level` and its `lines`), `used`, `skipped`, the `declared_range`, and the `sites` and `triangles` that the lines were drawn over. A line has `points` and `is_closed`. Higher readings are on its left, and a closed one ends by repeating its first point. Lines reach to the points' convex hull, where long, thin triangles can bend them or carry them along the border, as on a grid that's turned from the axes.
 
 - **Fields.** A reading or a coordinate can be a float, an integer or a Decimal, refined, distinct or optional. The record's other fields can be anything. A `data` record needs nothing more. One that's declared with `type` has private fields, so it has to say `Sample is contours.Field { may read }`.
-- **Absence.** A record is skipped if its reading or a coordinate is none or NaN. Otherwise an infinite one is refused. A code such as -999 counts as a reading, so change it to none first.
+- **Absence.** A record is skipped if its reading or a coordinate is none or NaN. Otherwise an infinite one is refused. A code such as -999 counts as a reading, so change it to none first, as shown below.
 - **The declared range** is made of the plain bounds, such as `0.0 <= it <= 14.0`, on the field's type and on that field in the record's own `where`, and the limits of an integer type such as u8. Other conditions, such as `it.abs() <= 90.0`, aren't part of it. `:declared` is refused if the field's type has one of those, if one in the record's `where` names the field, or if the range lacks an end. So write `where moisture <= 100, depth <= 30` with a comma and not `and`, and put an optional field's bounds on the type inside it. A `claim` below a record usually can't be seen at all, so put a limit in a `where`.
 - **A gap.** If one of those other conditions has the word `or`, as `it == -999.0 or 0.0 <= it <= 14.0` does, `:measured` is refused too, whatever the readings are. A gap that's written some other way, such as `it is -999 | 0..=14` or in a function that the condition calls, isn't seen, and `:measured` may put levels in it.
 
 A million points take 2 to 7 seconds and up to 700 MB.
 
+## Turning a code into none
+Copy the records into a type whose reading is optional, and has no `or`.
+
+```stet
+import survey/contours
+
+type Ph = F64 where 0.0 <= it <= 14.0
+data Logged { x: F64, y: F64, ph: F64 where it == -999.0 or 0.0 <= it <= 14.0 }
+data Sample { x: F64, y: F64, ph: Ph? }
+
+fn without_code(record: Logged) -> Sample {
+  Sample { x: record.x, y: record.y, ph: if record.ph == -999.0 { none } else { Ph(record.ph) } }
+}
+
+fn main() {
+  logged = [
+    Logged { x: 0, y: 0, ph: 5 },
+    Logged { x: 8, y: 0, ph: 7 },
+    Logged { x: 0, y: 8, ph: 5 },
+    Logged { x: 8, y: 8, ph: -999 },
+  ]
+
+  map = contours.draw(logged.map(without_code), "ph", :step(0.5))
+  Console.print("{map.skipped} skipped, levels {map.contours.map(contour => contour.level)}")
+}
+```
+```text
+1 skipped, levels [5.5, 6, 6.5]
+```
+
 ## What's proved
 The proofs are checked for the record types in proved.stet. For every map that `draw` returns:
-- **Levels are in range.** Each is inside the map's `declared_range`. With `:measured`, each is also strictly between two readings, however little of your type's range could be read. If your type rules out numbers between those two, a level may be one of them.
+- **Levels are in range.** Each is inside the map's `declared_range`. With `:measured`, each is also strictly between two readings, however little of your type's range could be read. If your type rules out numbers between those two without an `or`, a level may be one of them.
 - **No level is beyond a whole-number limit,** for four sample types: an optional percentage, a u8 that its record bounds, and two records whose conditions can't be read, for which `:declared` is refused. Reading the limits of any other type, including float and Decimal bounds, is only tested.
 - **The levels are strictly increasing,** and there are no more than `:at_most` allows, or than `max_levels` with a `:step`. That neighboring levels differ is checked as each is made, and a step that's too fine for floats is refused.
 - **The points used plus the points skipped equal the number of records.** Those used are the ones whose three numbers are present.

@@ -112,3 +112,24 @@ test "with no `or`, the last condition that can't be read is named" {
     "it.abs() >= 45.0"
   )
 }
+
+// This is README.md's example.
+type Ph = F64 where 0.0 <= it <= 14.0
+data Logged { x: F64, y: F64, ph: F64 where it == -999.0 or 0.0 <= it <= 14.0 }
+data Sample { x: F64, y: F64, ph: Ph? }
+
+fn without_code(record: Logged) -> Sample {
+  Sample { x: record.x, y: record.y, ph: if record.ph == -999.0 { none } else { Ph(record.ph) } }
+}
+
+test "a code that's turned into none is skipped" {
+  logged = [
+    Logged { x: 0, y: 0, ph: 5 },
+    Logged { x: 8, y: 0, ph: 7 },
+    Logged { x: 0, y: 8, ph: 5 },
+    Logged { x: 8, y: 8, ph: -999 },
+  ]
+
+  map = contours.draw(logged.map(without_code), "ph", :step(0.5))
+  expect map.skipped == 1 and map.contours.map(contour => contour.level) == [5.5, 6.0, 6.5]
+}
