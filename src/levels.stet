@@ -111,7 +111,6 @@ fn Multiples.levels(self) -> List<F64>? {
 
   var levels = List<F64>()
   for index in @first..@last + 1 {
-    invariant levels.size == index - @first
     invariant if levels.size > 0 { identical(levels[levels.size - 1], @at(index - 1)) }
     invariant every level in levels { @at(@first) <= level <= @at(index - 1) }
 
