@@ -1,17 +1,22 @@
 # Notes
 ## Open questions
-None.
+1. A line can run exactly along a side, if both of its corners read the level. Should it stay when the lower triangle beside it is dropped and the higher one is kept? For now it goes, just as there's none along the hull when the ground inside is higher. A reading on a level counts as above it, so the line belongs to the lower triangle, and keeping it would break rule 5.
 
 ## Rules that must always hold
 1. Every level lies inside the reading's declared range. Where a `where` may limit the reading in a way that can't be read, levels stay between the readings, or the call is refused.
 2. The levels are strictly increasing.
 3. The points used plus the points skipped equal the number of records given.
 4. A missing reading never shapes the map, and a reading that was taken at a known place is never skipped.
-5. Each contour vertex lies on an edge of a triangle whose two corners fall on opposite sides of that level, at the place where the level is reached.
-6. No line is left out or broken: each one closes on itself, or runs from one edge of the surveyed area to another.
+5. Each contour vertex lies on an edge of one of the map's triangles whose two corners fall on opposite sides of that level, at the place where the level is reached.
+6. No line is left out or broken: each one closes on itself, or starts and ends on the outline. Trimming neither loses nor moves a line on the ground that it keeps.
 7. The sites are the places of the records that were used, with the readings that were taken there.
 8. A map that's drawn with a step never has more levels than `max_levels`, and a step is only refused for too many levels when it has them. That refusal's time and memory don't grow with their number.
 9. A reading is never drawn, over either span, if a condition on it can't be read and has the word `or`.
+10. A triangle is dropped exactly when it has a side longer than `max_edge`, any area outside the boundary or any area in a hole, judged exactly on the floats. No line is drawn across one that's dropped.
+11. Trimming only takes whole triangles away, and never changes `sites`, `used` or `skipped`. If it drops none, it changes nothing.
+12. A site is cut off exactly when it had a triangle and has none left. With `:measured`, levels lie strictly between the readings of the sites that aren't.
+13. The outline has each side with a triangle on one side only, once, and nothing else. Each of its polylines is closed, has the ground on its left, keeps to one piece of ground and passes through no place twice.
+14. A bad `max_edge` or ring is refused, whatever the records are.
 
 ## Other rules
 - A `claim` below a record isn't part of its declared range, so `:declared` can give levels beyond one. Stet only shows a library the claims of a type that some format reads, such as one that `is Json`, and those count as conditions that can't be read, so one with an `or` refuses both spans.
@@ -19,9 +24,9 @@ None.
 - A number of levels is the most that the caller wants.
 - A reading on a level counts as above it, so a line can pass through its point.
 - Records at one place are all used, and it gets their mean.
-- Thin triangles on the border are kept, so lines reach the convex hull.
+- Thin triangles on the border are kept unless they're trimmed, so lines reach the convex hull.
 - Fewer than three places, or places that are all on one line, give levels with no lines. That isn't a failure. It's judged on the coordinates as floats, so a slanting row such as (0.1, 0.3), (0.2, 0.6), (0.3, 0.9) and so on does get thin triangles and lines, even in Decimals.
-- If there are no readings, or they're all equal, there are no levels between them.
+- If there are no readings, or they're all equal or all cut off, there are no levels between them.
 - An F32 reading or coordinate is taken as the decimal that it prints as, so 6.2 isn't 6.19999981.
 - A mean is taken of the decimals that the readings print as, so 6.1 and 6.3 give exactly the level 6.2.
 - A peak that only just reaches a level gets no line. A ridge that does gets one that runs out and back.
@@ -34,3 +39,6 @@ None.
 - The word `or` and a field's name are looked for in a condition's text, so they count inside a string too, but not in a comment or the condition's message.
 - Only a record's own fields can be named, and not those of a record inside it.
 - A refined record, such as `Sample where it.ph <= 7.0`, has to be passed as `draw<Sample>`, and its extra condition isn't seen.
+- A bad `max_edge` is refused first, then the boundary, then the holes in order, and all before any other problem.
+- A ring with several faults is refused for the first of these: a coordinate that isn't finite, too few different points, and meeting itself. Crossing, touching and running back are one fault, which names a side where it happens.
+- A line that passes through a site on its level stops there if it meets a dropped triangle on its lower side, even at just that corner. So two open lines may meet at a site, or one may end where it began.
