@@ -12,6 +12,7 @@ import ./src/point
 import ./src/problem
 import ./src/range
 import ./src/survey { Row, Survey }
+import ./src/trim { Trim }
 
 // A record type with private fields lends them by saying `Sample is contours.Field { may read }`.
 pub trait Field = fields.Field
@@ -44,6 +45,7 @@ pub data ContourMap {
 
 // Contours the field named by `reading`, over the fields named by `x` and `y`. A record is skipped
 // if any of the three is none or NaN. A step that would give more than `max_levels` is refused.
+// A triangle is dropped if it has a side longer than `max_edge`.
 pub fn draw<R: record of Field>(
   records: [R],
   reading: Str,
@@ -52,6 +54,7 @@ pub fn draw<R: record of Field>(
   x: Str = "x",
   y: Str = "y",
   max_levels: Int = 10_000,
+  max_edge: F64? = none,
 ) -> ContourMap fails Problem {
   spec given = records.map(record => Row {
     x: number_in(record, x),
@@ -95,12 +98,13 @@ pub fn draw<R: record of Field>(
   claim if succeeds and spacing is :at_most(count) { result.contours.size <= count }
   claim if succeeds and spacing is :step(_) { result.contours.size <= max_levels }
 
+  limits = Trim.of(max_edge)
   readings = fields.column(records, reading)
   xs = fields.column(records, x).values
   ys = fields.column(records, y).values
   rows = List.filled_by(records.size, i => Row { x: xs[i], y: ys[i], reading: readings.values[i] })
   prove identical(rows, given)
-  map_of(Survey.of(rows), readings.declaration, spacing, over, max_levels)
+  map_of(Survey.of(rows), readings.declaration, spacing, over, max_levels, limits)
 }
 
 fn map_of(
@@ -109,6 +113,7 @@ fn map_of(
   spacing: Spacing,
   over: Span,
   max_levels: Int,
+  limits: Trim,
 ) -> ContourMap {
   proved require every site in found.sites { site.reading.is_finite() }
 
@@ -119,7 +124,8 @@ fn map_of(
   claim if succeeds { identical(result.sites, old found.sites) }
 
   chosen = choose(range_to_cover(found, declaration, over), spacing, max_levels)
-  triangulated = Mesh.of(take found.sites)
+  var triangulated = Mesh.of(take found.sites)
+  triangulated.triangles = limits.kept_triangles(triangulated)
   ContourMap {
     contours: triangulated.contours(chosen),
     declared_range: declaration.range,

@@ -1,6 +1,6 @@
-// Points in the plane, and the two tests on them that a triangulation is built from.
+// Points in the plane, and the tests on them that a triangulation is built from and trimmed by.
 //
-// Both tests are exact, since one wrong answer can leave triangles overlapping, and a survey on a
+// The tests are exact, since one wrong answer can leave triangles overlapping, and a survey on a
 // grid is full of points that are on one line or one circle. Each trusts floats when the result is
 // larger than its rounding error could be, and otherwise works it out in whole numbers.
 import big { Integer }
@@ -9,7 +9,8 @@ pub data Point { x: F64, y: F64 }
 pub Point is vector
 
 // Rounding changes a determinant by less than this share of the sum of its terms' sizes. Shewchuk's
-// "Adaptive Precision Floating-Point Arithmetic" derives 3.4e-16 and 1.2e-15 for the two tests.
+// "Adaptive Precision Floating-Point Arithmetic" derives 3.4e-16 and 1.2e-15 for a turn and a
+// circle. A distance rounds no more than a turn does.
 const rounding_error = 2e-15
 
 // This is added to each size in an error bound, to cover products that underflow. Those that
@@ -48,6 +49,17 @@ fn is_exactly_in_circle(a: Point, b: Point, c: Point, point: Point) -> Bool {
   w = whole[2].minus(whole[3])
   u.square().mul(v.cross(w)).add(v.square().mul(w.cross(u))).add(w.square().mul(u.cross(v))).sign()
     > 0
+}
+
+// Whether the distance from a to b is more than the length, which can't be negative.
+pub fn is_farther_than(a: Point, b: Point, length: F64) -> Bool {
+  u = b - a
+  limit = Point { x: length, y: 0 }
+  excess = square(u) - square(limit)
+  if excess.abs() > rounding_error * (square_size(u) + square(limit)) { return excess > 0.0 }
+
+  whole = scale_to_whole([a, b, limit])
+  whole[1].minus(whole[0]).square().compare(whole[2].square()) > 0
 }
 
 fn cross(u: Point, v: Point) -> F64 { u.x * v.y - u.y * v.x }

@@ -57,3 +57,27 @@ test "both tests match whole numbers at any scale" (a: Cell, b: Cell, c: Cell, d
     }
   }
 }
+
+type Length = Int where 0 <= it <= 12
+
+test "a distance matches whole numbers at any scale" (a: Cell, b: Cell, length: Length) {
+  is_farther = (b.0 - a.0).pow(2) + (b.1 - a.1).pow(2) > length.pow(2)
+  for offset in [0, 1 << 50] {
+    for power in [-1074, -540, -270, 0, 255, 511, 970] {
+      (p, q) = (placed(a, offset, power), placed(b, offset, power))
+      expect is_farther_than(p, q, F64(length).ldexp(power)) == is_farther
+    }
+  }
+}
+
+test "a distance that only rounds to the length is on its true side" {
+  expect not is_farther_than(at(0, 0), at(3, 4), 5)
+  expect is_farther_than(at(0, 0), at(3, 4), F64(5).nextafter(0))
+  expect is_farther_than(at(0, 0), at(8, 5e-324), 8)
+  expect is_farther_than(at(-1e-30, 0), at(8, 0), 8)
+  expect not is_farther_than(at(1e-30, 0), at(8, 0), 8)
+
+  huge = F64.max_value()
+  expect is_farther_than(at(-huge, 0), at(huge, 0), huge)
+  expect not is_farther_than(at(0, 0), at(huge, 0), huge)
+}

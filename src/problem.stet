@@ -10,6 +10,7 @@ pub type Problem =
   | unclear_range(Text)  // Holds the condition that isn't a plain bound.
   // `low` and `high` are the ends of the range that the levels had to cover.
   | too_many_levels(step: F64, max_levels: Int, low: F64, high: F64)
+  | bad_max_edge(F64)
 
 Problem is Shown {
   fn text(self) -> Text {
@@ -24,6 +25,7 @@ Problem is Shown {
       :unclear_range(condition) => "levels can't cover a range with the condition {condition}"
       :too_many_levels(step, max_levels, low, high) =>
         "a step of {step} from {low} to {high} gives more levels than max_levels ({max_levels})"
+      :bad_max_edge(length) => "max_edge has to be finite and above 0, but it's {length}"
     }
   }
 }
