@@ -28,8 +28,8 @@ pub type Spacing = levels.Spacing
 pub type Triangle = delaunay.Triangle
 
 // What the levels cover. `measured` is the part of the declared range that's strictly between the
-// lowest reading and the highest. `declared` is all of it, so that every survey gets the same
-// levels.
+// lowest reading and the highest, of the sites that aren't cut off. `declared` is all of it, so
+// that every survey gets the same levels.
 pub type Span = measured | declared
 
 pub data ContourMap {
@@ -41,6 +41,8 @@ pub data ContourMap {
   // The places that have the reading, and the triangles between them.
   sites: List<Site>,
   triangles: List<Triangle>,
+  // The positions in `sites`, in rising order, of those whose triangles were all trimmed away.
+  cut_off: List<Size> = [],
 }
 
 // Contours the field named by `reading`, over the fields named by `x` and `y`. A record is skipped
@@ -123,20 +125,31 @@ fn map_of(
 
   claim if succeeds { identical(result.sites, old found.sites) }
 
-  chosen = choose(range_to_cover(found, declaration, over), spacing, max_levels)
-  var triangulated = Mesh.of(take found.sites)
-  triangulated.triangles = limits.kept_triangles(triangulated)
+  // Only trimming makes the levels depend on the triangles. Without it they're chosen first, so
+  // that a refusal needn't wait for those.
+  (chosen, ground, cut_off) = if limits.is_empty() {
+    covered = range_to_cover(found.sites, declaration, over)
+    (choose(covered, spacing, max_levels), Mesh.of(take found.sites), List<Size>())
+  } else {
+    whole = Mesh.of(take found.sites)
+    kept = limits.kept_triangles(whole)
+    lost = trim.cut_off_sites(whole, kept)
+    covered = range_to_cover(trim.remaining_sites(whole.sites, lost), declaration, over)
+    (choose(covered, spacing, max_levels), Mesh { sites: whole.sites, triangles: kept }, lost)
+  }
+
   ContourMap {
-    contours: triangulated.contours(chosen),
+    contours: ground.contours(chosen),
     declared_range: declaration.range,
     used: found.used,
     skipped: found.skipped,
-    sites: triangulated.sites,
-    triangles: triangulated.triangles,
+    sites: ground.sites,
+    triangles: ground.triangles,
+    cut_off,
   }
 }
 
-fn range_to_cover(found: Survey, declaration: Declaration, over: Span) -> Range fails Problem {
+fn range_to_cover(sites: [Site], declaration: Declaration, over: Span) -> Range fails Problem {
   // Levels that only kept to the bounds might be numbers that this condition rules out. So might
   // levels between the readings, if it leaves a gap.
   if declaration.other_condition is some(condition) {
@@ -144,7 +157,7 @@ fn range_to_cover(found: Survey, declaration: Declaration, over: Span) -> Range 
   }
 
   match over {
-    :measured => declaration.range.intersection(found.measured_range())
+    :measured => declaration.range.intersection(survey.measured_range(sites))
     :declared => declaration.range
   }
 }

@@ -48,17 +48,17 @@ pub fn Survey.of(rows: [Row]) -> Survey fails Problem {
 }
 
 // Returns the numbers that are strictly between the lowest reading and the highest.
-pub fn Survey.measured_range(self) -> Range {
-  claim if every site in @sites { site.reading.is_finite() } { result.is_bounded() }
+pub fn measured_range(sites: [Site]) -> Range {
+  claim if every site in sites { site.reading.is_finite() } { result.is_bounded() }
   claim every number: F64 {
-    if result.has(number) { is_between_readings(number, @sites) }
+    if result.has(number) { is_between_readings(number, sites) }
   }
 
-  [first, ..] = @sites else return Range.open(0, 0)
+  [first, ..] = sites else return Range.open(0, 0)
   var low = first.reading, high = first.reading
-  for site in @sites {
-    invariant low.is_nan() or any lowest in @sites { lowest.reading == low }
-    invariant high.is_nan() or any highest in @sites { highest.reading == high }
+  for site in sites {
+    invariant low.is_nan() or any lowest in sites { lowest.reading == low }
+    invariant high.is_nan() or any highest in sites { highest.reading == high }
 
     low = min(low, site.reading)
     high = max(high, site.reading)

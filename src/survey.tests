@@ -45,8 +45,8 @@ test "the largest and smallest readings have a mean" {
 
 test "the measured range lies between the extreme readings" {
   rows = [row(0, 0, 5), row(1, 0, -2), row(2, 0, 9), row(none, 0, 99)]
-  expect Survey.of(rows).measured_range() == Range.open(-2, 9)
-  expect not Survey.of([]).measured_range().has(0)
+  expect measured_range(Survey.of(rows).sites) == Range.open(-2, 9)
+  expect not measured_range(Survey.of([]).sites).has(0)
 }
 
 type Small = Int where 0 <= it <= 2

@@ -3,6 +3,7 @@ import ./delaunay { Triangle }
 import ./mesh { Mesh }
 import ./point { Point, is_farther_than }
 import ./problem { Problem }
+import ./survey { Site }
 
 // The caller's limits on the ground, once they've been checked.
 pub type Trim { max_edge: F64? }
@@ -14,6 +15,8 @@ pub fn Trim.of(max_edge: F64?) -> Trim fails Problem {
 
   Trim { max_edge }
 }
+
+pub fn Trim.is_empty(self) -> Bool { @max_edge is none }
 
 pub fn Trim.kept_triangles(self, whole: Mesh) -> List<Triangle> {
   whole.triangles.filter(triangle => {
@@ -29,4 +32,37 @@ fn Trim.rules_out(self, corners: [Point; 3]) -> Bool {
 fn has_longer_side(corners: [Point; 3], length: F64) -> Bool {
   [a, b, c] = corners
   is_farther_than(a, b, length) or is_farther_than(b, c, length) or is_farther_than(c, a, length)
+}
+
+// Returns the sites that have a triangle in the whole mesh, and none among those that were kept.
+pub fn cut_off_sites(whole: Mesh, kept: [Triangle]) -> List<Size> {
+  had_triangle = mark_corners(whole.triangles, whole.sites.size)
+  has_triangle = mark_corners(kept, whole.sites.size)
+  var cut_off = List<Size>()
+  for site in 0..whole.sites.size {
+    if had_triangle[site] and not has_triangle[site] { cut_off.push(site) }
+  }
+
+  cut_off
+}
+
+fn mark_corners(triangles: [Triangle], site_count: Size) -> List<Bool> {
+  var is_corner = List.filled(site_count, false)
+  for [a, b, c] in triangles {
+    is_corner[a] = true
+    is_corner[b] = true
+    is_corner[c] = true
+  }
+
+  is_corner
+}
+
+pub fn remaining_sites(sites: [Site], cut_off: [Size]) -> List<Site> {
+  gone = Set.of(cut_off)
+  var remaining = List<Site>()
+  for index, site in sites {
+    if not gone.has(index) { remaining.push(site) }
+  }
+
+  remaining
 }

@@ -19,3 +19,10 @@ pub fn grid_with_gap() -> List<Sample> {
 
 pub fn points(pairs: [(F64, F64)]) -> List<Point> { pairs.map(((x, y)) => Point { x, y }) }
 pub fn levels_of(map: ContourMap) -> List<F64> { map.contours.map(contour => contour.level) }
+
+// Returns a closed polyline's corners, once each, starting from the first in order of x and then y.
+pub fn from_lowest(closed: [Point]) -> List<Point> {
+  expect closed.first() == closed.last()
+  start = closed.find_min_by(point => (point.x, point.y)) else panic("a polyline has points")
+  closed[start..closed.size - 1] + closed[..start]
+}
