@@ -23,6 +23,8 @@ pub type Point = point.Point
 pub type Polyline = mesh.Polyline
 pub type Problem = problem.Problem
 pub type Range = range.Range
+pub type RingFault = problem.RingFault
+pub type RingName = problem.RingName
 pub type Site = survey.Site
 pub type Spacing = levels.Spacing
 pub type Triangle = delaunay.Triangle

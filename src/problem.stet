@@ -1,4 +1,6 @@
 // Why a map couldn't be drawn.
+import ./point { Point }
+
 pub type Problem =
   | no_such_field(Text)
   | not_numeric(Text)
@@ -11,6 +13,16 @@ pub type Problem =
   // `low` and `high` are the ends of the range that the levels had to cover.
   | too_many_levels(step: F64, max_levels: Int, low: F64, high: F64)
   | bad_max_edge(F64)
+  | bad_ring(RingName, RingFault)
+
+// Holes are counted from 0.
+pub type RingName = boundary | hole(Size)
+
+pub type RingFault =
+  | not_finite(Size)  // Holds the point's position in the ring.
+  | too_few_points
+  // The ring crosses, touches or runs back along itself, on the side between these points.
+  | meets_itself(from: Point, to: Point)
 
 Problem is Shown {
   fn text(self) -> Text {
@@ -26,6 +38,19 @@ Problem is Shown {
       :too_many_levels(step, max_levels, low, high) =>
         "a step of {step} from {low} to {high} gives more levels than max_levels ({max_levels})"
       :bad_max_edge(length) => "max_edge has to be finite and above 0, but it's {length}"
+      :bad_ring(:boundary, fault) => "the boundary {describe(fault)}"
+      :bad_ring(:hole(index), fault) => "hole {index} {describe(fault)}"
+    }
+  }
+}
+
+fn describe(fault: RingFault) -> Text {
+  match fault {
+    :not_finite(index) => "has a coordinate that isn't finite, in its point at index {index}"
+    :too_few_points => "has fewer than three different points"
+    :meets_itself(from, to) => {
+      side = "from ({from.x}, {from.y}) to ({to.x}, {to.y})"
+      "crosses, touches or runs back along itself, on its side {side}"
     }
   }
 }

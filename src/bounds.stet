@@ -1,0 +1,27 @@
+// Upright rectangles, which let a search pass over whatever is far away.
+import ./point { Point }
+
+// The rectangle includes its edges.
+pub data Bounds { low: Point, high: Point }
+
+pub fn Bounds.between(a: Point, b: Point) -> Bounds {
+  Bounds { low: a, high: a }.union(Bounds { low: b, high: b })
+}
+
+pub fn Bounds.union(self, other: Bounds) -> Bounds {
+  Bounds {
+    low: Point { x: min(@low.x, other.low.x), y: min(@low.y, other.low.y) },
+    high: Point { x: max(@high.x, other.high.x), y: max(@high.y, other.high.y) },
+  }
+}
+
+pub fn Bounds.has(self, point: Point) -> Bool {
+  @low.x <= point.x <= @high.x and @low.y <= point.y <= @high.y
+}
+
+pub fn Bounds.meets(self, other: Bounds) -> Bool {
+  @low.x <= other.high.x
+    and other.low.x <= @high.x
+    and @low.y <= other.high.y
+    and other.low.y <= @high.y
+}

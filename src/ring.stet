@@ -1,0 +1,100 @@
+// A ring of points around some ground, such as a fence or a pond's shore.
+//
+// Every decision here is an exact turn or a comparison of coordinates, so none depends on rounding.
+import ./bounds { Bounds }
+import ./point { Point, turns_left }
+import ./problem { Problem, RingName }
+
+// Side i runs from point i to the next, and the last point repeats the first. No two sides meet,
+// except where one leads on to the next.
+//
+// A search halves the sides into ever shorter runs, and passes over a run that's far away. No two
+// runs are halved at the same point, so `runs` keeps the bounds of each at that point's position.
+pub type Ring { points: List<Point>, runs: List<Bounds> }
+
+pub fn Ring.of(given: [Point], name: RingName) -> Ring fails Problem {
+  if given.find_where(point => not (point.x.is_finite() and point.y.is_finite())) is some(index) {
+    fail :bad_ring(name, :not_finite(index))
+  }
+
+  var points = copy given
+  points.dedup()
+  if points.size < 3 or points.all(point => point == points[0] or point == points[1]) {
+    fail :bad_ring(name, :too_few_points)
+  }
+
+  if points.last() != points[0] { points.push(points[0]) }
+  var ring = Ring { runs: points.map(point => Bounds.between(point, point)), points }
+  ring.measure_runs(0, ring.side_count())
+  for side in 0..ring.side_count() {
+    if ring.is_met(side) {
+      fail :bad_ring(name, :meets_itself(ring.points[side], ring.points[side + 1]))
+    }
+  }
+
+  ring
+}
+
+fn Ring.side_count(self) -> Size { @points.size - 1 }
+
+fn middle_of(first: Size, stop: Size) -> Size { first + (stop - first) / 2 }
+
+fn Ring.measure_runs(edit self, first: Size, stop: Size) {
+  decreases stop - first
+
+  if stop - first < 2 { return }
+  middle = middle_of(first, stop)
+  @measure_runs(first, middle)
+  @measure_runs(middle, stop)
+  @runs[middle] = @bounds(first, middle).union(@bounds(middle, stop))
+}
+
+fn Ring.bounds(self, first: Size, stop: Size) -> Bounds {
+  if stop - first < 2 { return Bounds.between(@points[first], @points[stop]) }
+  @runs[middle_of(first, stop)]
+}
+
+// Whether any side in first..stop is wanted. Runs whose bounds aren't near are passed over.
+fn Ring.any_side(
+  self,
+  first: Size,
+  stop: Size,
+  is_near: fn(Bounds) -> Bool,
+  is_wanted: fn(Size) -> Bool,
+) -> Bool {
+  decreases stop - first
+
+  if not is_near(@bounds(first, stop)) { return false }
+  if stop - first < 2 { return is_wanted(first) }
+  middle = middle_of(first, stop)
+  @any_side(first, middle, is_near, is_wanted) or @any_side(middle, stop, is_near, is_wanted)
+}
+
+// Whether another side crosses this one or starts on it, apart from the next. A ring that touches
+// or runs back along itself has a side that starts on another.
+fn Ring.is_met(self, side: Size) -> Bool {
+  (a, b) = (@points[side], @points[side + 1])
+  around = Bounds.between(a, b)
+  @any_side(
+    0,
+    @side_count(),
+    bounds => bounds.meets(around),
+    other => {
+      if other == side or other == (side + 1) % @side_count() { return false }
+      (c, d) = (@points[other], @points[other + 1])
+      is_on_side(c, a, b) or (separates(a, b, [c, d]) and separates(c, d, [a, b]))
+    },
+  )
+}
+
+fn is_on_side(point: Point, from: Point, to: Point) -> Bool {
+  Bounds.between(from, to).has(point)
+    and not turns_left(from, to, point)
+    and not turns_left(to, from, point)
+}
+
+// Whether the line through `from` and `to` has some of the points strictly on each side of it.
+fn separates(from: Point, to: Point, points: [Point]) -> Bool {
+  points.any(point => turns_left(from, to, point))
+    and points.any(point => turns_left(to, from, point))
+}
