@@ -49,7 +49,8 @@ pub data ContourMap {
 
 // Contours the field named by `reading`, over the fields named by `x` and `y`. A record is skipped
 // if any of the three is none or NaN. A step that would give more than `max_levels` is refused.
-// A triangle is dropped if it has a side longer than `max_edge`.
+// A triangle is dropped if it has a side longer than `max_edge`, any area outside the ring of
+// points in `boundary`, or any area inside one of the rings in `holes`.
 pub fn draw<R: record of Field>(
   records: [R],
   reading: Str,
@@ -59,6 +60,8 @@ pub fn draw<R: record of Field>(
   y: Str = "y",
   max_levels: Int = 10_000,
   max_edge: F64? = none,
+  boundary: [Point]? = none,
+  holes: [List<Point>] = [],
 ) -> ContourMap fails Problem {
   spec given = records.map(record => Row {
     x: number_in(record, x),
@@ -102,7 +105,7 @@ pub fn draw<R: record of Field>(
   claim if succeeds and spacing is :at_most(count) { result.contours.size <= count }
   claim if succeeds and spacing is :step(_) { result.contours.size <= max_levels }
 
-  limits = Trim.of(max_edge)
+  limits = Trim.of(max_edge, boundary, holes)
   readings = fields.column(records, reading)
   xs = fields.column(records, x).values
   ys = fields.column(records, y).values

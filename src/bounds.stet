@@ -25,3 +25,11 @@ pub fn Bounds.meets(self, other: Bounds) -> Bool {
     and @low.y <= other.high.y
     and other.low.y <= @high.y
 }
+
+// Returns the corner that's farthest to the left, looking from one point toward the other.
+pub fn Bounds.corner_left_of(self, from: Point, to: Point) -> Point {
+  Point {
+    x: if from.y < to.y { @low.x } else { @high.x },
+    y: if from.x < to.x { @high.y } else { @low.y },
+  }
+}

@@ -87,6 +87,75 @@ fn Ring.is_met(self, side: Size) -> Bool {
   )
 }
 
+// Where a triangle's area is. One that's inside or outside may still touch the ring.
+pub type Placing = inside | outside | across
+
+// The corners have to run counterclockwise. `around` is their bounds.
+pub fn Ring.placing(self, corners: [Point; 3], around: Bounds) -> Placing {
+  if not @bounds(0, @side_count()).meets(around) { return :outside }
+
+  // A sound ring has its inside along one side of it and its outside along the other, everywhere.
+  is_cut = @any_side(
+    0,
+    @side_count(),
+    bounds => bounds.meets(around) and may_enter(bounds, corners),
+    side => enters(@points[side], @points[side + 1], corners),
+  )
+
+  if is_cut { return :across }
+  if @crosses_ray_oddly(0, @side_count(), lowest_first(corners)) { :inside } else { :outside }
+}
+
+// Whether the side passes through the triangle's interior. If it doesn't, a line parts the two, and
+// either the side itself or one of the triangle's lies along such a line.
+fn enters(from: Point, to: Point, corners: [Point; 3]) -> Bool {
+  separates(from, to, corners)
+    and every_side(corners, (a, b) => turns_left(a, b, from) or turns_left(a, b, to))
+}
+
+// A long, slanting triangle fills little of its own bounds, and this rules out the rest of them.
+fn may_enter(bounds: Bounds, corners: [Point; 3]) -> Bool {
+  every_side(corners, (a, b) => turns_left(a, b, bounds.corner_left_of(a, b)))
+}
+
+fn every_side(corners: [Point; 3], holds: fn(Point, Point) -> Bool) -> Bool {
+  [a, b, c] = corners
+  holds(a, b) and holds(b, c) and holds(c, a)
+}
+
+fn lowest_first(corners: [Point; 3]) -> [Point; 3] {
+  [a, b, c] = corners
+  if a.y <= b.y and a.y <= c.y { [a, b, c] } else if b.y <= c.y { [b, c, a] } else { [c, a, b] }
+}
+
+// Whether the sides in first..stop cross a ray an odd number of times. The ray runs to the right
+// from inside the triangle, where no float may lie. So it starts at an imagined point, a tiny step
+// from the first and lowest corner toward the second, and a far tinier one toward the third.
+fn Ring.crosses_ray_oddly(self, first: Size, stop: Size, corners: [Point; 3]) -> Bool {
+  decreases stop - first
+
+  // A run that stays clear of the ray's start counts the same as a straight side between its ends.
+  if stop - first < 2 or not @bounds(first, stop).has(corners[0]) {
+    return crosses_ray(@points[first], @points[stop], corners)
+  }
+
+  middle = middle_of(first, stop)
+  @crosses_ray_oddly(first, middle, corners) != @crosses_ray_oddly(middle, stop, corners)
+}
+
+fn crosses_ray(from: Point, to: Point, corners: [Point; 3]) -> Bool {
+  (low, high) = if from.y <= to.y { (from, to) } else { (to, from) }
+  if not (low.y <= corners[0].y < high.y) { return false }
+
+  // The ray starts on the same side of the line as the first corner that isn't on it.
+  for corner in corners {
+    if turns_left(low, high, corner) { return true }
+    if turns_left(high, low, corner) { return false }
+  }
+
+  panic("a triangle's corners aren't on one line")
+}
+
 fn is_on_side(point: Point, from: Point, to: Point) -> Bool {
   Bounds.between(from, to).has(point)
     and not turns_left(from, to, point)

@@ -1,22 +1,30 @@
 // Drops the triangles that aren't over surveyed ground.
+import ./bounds { Bounds }
 import ./delaunay { Triangle }
 import ./mesh { Mesh }
 import ./point { Point, is_farther_than }
 import ./problem { Problem }
+import ./ring { Ring }
 import ./survey { Site }
 
 // The caller's limits on the ground, once they've been checked.
-pub type Trim { max_edge: F64? }
+pub type Trim { max_edge: F64?, boundary: Ring?, holes: List<Ring> }
 
-pub fn Trim.of(max_edge: F64?) -> Trim fails Problem {
+pub fn Trim.of(max_edge: F64?, boundary: [Point]?, holes: [List<Point>]) -> Trim fails Problem {
   if max_edge is some(length) and not (length.is_finite() and length > 0.0) {
     fail :bad_max_edge(length)
   }
 
-  Trim { max_edge }
+  Trim {
+    max_edge,
+    boundary: if boundary is some(points) { Ring.of(points, :boundary) } else { none },
+    holes: List.filled_by(holes.size, index => Ring.of(holes[index], :hole(index))),
+  }
 }
 
-pub fn Trim.is_empty(self) -> Bool { @max_edge is none }
+pub fn Trim.is_empty(self) -> Bool {
+  @max_edge is none and @boundary is none and @holes.is_empty()
+}
 
 pub fn Trim.kept_triangles(self, whole: Mesh) -> List<Triangle> {
   whole.triangles.filter(triangle => {
@@ -26,7 +34,10 @@ pub fn Trim.kept_triangles(self, whole: Mesh) -> List<Triangle> {
 }
 
 fn Trim.rules_out(self, corners: [Point; 3]) -> Bool {
-  @max_edge is some(length) and has_longer_side(corners, length)
+  around = Bounds.between(corners[0], corners[1]).union(Bounds.between(corners[1], corners[2]))
+  (@max_edge is some(length) and has_longer_side(corners, length))
+    or (@boundary is some(ring) and ring.placing(corners, around) is not :inside)
+    or @holes.any(hole => hole.placing(corners, around) is not :outside)
 }
 
 fn has_longer_side(corners: [Point; 3], length: F64) -> Bool {

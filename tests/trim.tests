@@ -1,5 +1,5 @@
 // Worked cases of trimming a map.
-import contours { Problem, Spacing }
+import contours { ContourMap, Point, Problem, RingFault, Spacing }
 import ./hill { Sample, from_lowest, grid_with_gap, hill, levels_of, points, sample }
 
 test "a side of exactly max_edge is kept" {
@@ -76,4 +76,112 @@ test "a max_edge that isn't finite and above 0 is refused, whatever the records 
 
 test "a max_edge that's NaN is refused" {
   expect contours.draw(any_records(), "value", max_edge: F64.nan()) fails :bad_max_edge(_)
+}
+
+fn hill_within(boundary: [(F64, F64)]) -> ContourMap {
+  contours.draw(hill(), "value", :step(5), boundary: points(boundary))
+}
+
+fn hill_without(holes: [List<(F64, F64)>]) -> ContourMap {
+  contours.draw(hill(), "value", :step(5), holes: holes.map(hole => points(hole)))
+}
+
+fn open_lines(map: ContourMap) -> List<List<Point>> {
+  [contour] = map.contours else panic("one level")
+  expect contour.level == 5.0 and contour.lines.all(line => not line.is_closed)
+  contour.lines.map(line => line.points).sorted_by(line => line[0].x)
+}
+
+test "a boundary along the hill's edge cuts off a far station, as max_edge does" {
+  records = hill() + [sample(40, 4, 100)]
+  boundary = points([(0, 0), (0, 8), (8, 8), (8, 0), (0, 0)])
+  expect contours.draw(records, "value", :step(5), boundary: boundary)
+    == contours.draw(records, "value", :step(5), max_edge: 8)
+}
+
+test "a notch or a pond drops the one triangle that it shares area with, and opens the line" {
+  map = each(
+    hill_within([(0, 0), (3, 0), (4, 1), (5, 0), (8, 0), (8, 8), (0, 8)]),
+    hill_within([(0, 0), (4, 4), (8, 0), (8, 8), (0, 8)]),
+    hill_without([[(3, 1), (5, 1), (4, 2)]]),
+    hill_without([[(0, 0), (8, 0), (4, 4)]]),
+  )
+
+  expect map.triangles.map(triangle => triangle.sorted()).sorted()
+    == [[0, 1, 2], [1, 2, 4], [2, 3, 4]]
+  expect open_lines(map) == [points([(6, 2), (6, 6), (2, 6), (2, 2)])] and map.cut_off.is_empty()
+}
+
+test "a ring that only touches the ground changes nothing" {
+  map = each(
+    hill_without([[(0, 0), (8, 0), (4, -4)]]),
+    hill_within([(0, 0), (4, 0), (4, 0), (8, 0), (8, 8), (0, 8)]),
+  )
+
+  expect map == contours.draw(hill(), "value", :step(5))
+}
+
+test "a ring that reaches over a side by the least float drops its triangle" {
+  expect hill_without([[(4, 5e-324), (8, -4), (0, -4)]]).triangles.size == 3
+  expect hill_within([(0, 0), (4, 5e-324), (8, 0), (8, 8), (0, 8)]).triangles.size == 3
+  expect hill_within([(0, 0), (4, -5e-324), (8, 0), (8, 8), (0, 8)]).triangles.size == 4
+}
+
+test "a ring may be as large as the floats" {
+  huge = F64.max_value()
+  ring = [(-huge, -huge), (huge, -huge), (huge, huge), (-huge, huge)]
+  expect hill_within(ring).triangles.size == 4 and hill_without([ring]).triangles.is_empty()
+  expect hill_within(ring[..3]).triangles.size == 2
+}
+
+test "two ponds leave two open lines" {
+  expect open_lines(hill_without([[(3, 1), (5, 1), (4, 2)], [(3, 7), (5, 7), (4, 6)]]))
+    == [points([(2, 6), (2, 2)]), points([(6, 2), (6, 6)])]
+}
+
+test "a ditch drops the triangles that it crosses, though it holds none of their corners" {
+  map = hill_without([[(-1, 1), (9, 1), (9, 2), (-1, 2)]])
+  expect map.triangles.size == 1 and map.cut_off == [0, 3]
+  expect open_lines(map) == [points([(6, 6), (2, 6)])]
+}
+
+fn expect_refused(pairs: [(F64, F64)], fault: RingFault) {
+  (records, ring) = (any_records(), points(pairs))
+  expect contours.draw(records, "value", boundary: ring) fails :bad_ring(:boundary, fault)
+  expect contours.draw(records, "value", holes: [ring]) fails :bad_ring(:hole(0), fault)
+}
+
+test "a ring with too few points is refused, whatever the records are" {
+  expect_refused([(0.0, 0.0), (8.0, 0.0), (0.0, 0.0)].first_items(each(0, 3)), :too_few_points)
+}
+
+test "a ring that runs back along itself is refused" {
+  fault = RingFault.meets_itself(Point { x: 8, y: 0 }, Point { x: 0, y: 0 })
+  expect_refused([(0, 0), (4, 0), (8, 0)], fault)
+}
+
+test "a ring that crosses itself is refused" {
+  fault = RingFault.meets_itself(Point { x: 0, y: 0 }, Point { x: 8, y: 8 })
+  expect_refused([(0, 0), (8, 8), (8, 0), (0, 8)], fault)
+}
+
+test "a ring that touches itself is refused" {
+  fault = RingFault.meets_itself(Point { x: 0, y: 0 }, Point { x: 8, y: 0 })
+  expect_refused([(0, 0), (8, 0), (8, 8), (4, 0), (0, 8)], fault)
+}
+
+test "a bad hole is named by its position" {
+  holes = [points([(3, 1), (5, 1), (4, 2)]), points([(3, 7), (5, 7), (F64.nan(), 6)])]
+  problem = Problem.bad_ring(:hole(1), :not_finite(2))
+  expect contours.draw(any_records(), "value", holes: holes) fails problem
+  expect "{problem}" == "hole 1 has a coordinate that isn't finite, in its point at index 2"
+}
+
+test "a bad ring's message says which it is, and what's wrong" {
+  expect "{Problem.bad_ring(:boundary, :too_few_points)}"
+    == "the boundary has fewer than three different points"
+
+  fault = RingFault.meets_itself(Point { x: 0, y: 1 }, Point { x: 8, y: 2.5 })
+  expect "{Problem.bad_ring(:hole(0), fault)}"
+    == "hole 0 crosses, touches or runs back along itself, on its side from (0, 1) to (8, 2.5)"
 }
