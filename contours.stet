@@ -8,6 +8,7 @@ import ./src/delaunay
 import ./src/fields { Declaration, number_in }
 import ./src/levels { choose }
 import ./src/mesh { Mesh }
+import ./src/outline
 import ./src/point
 import ./src/problem
 import ./src/range
@@ -45,6 +46,15 @@ pub data ContourMap {
   triangles: List<Triangle>,
   // The positions in `sites`, in rising order, of those whose triangles were all trimmed away.
   cut_off: List<Size> = [],
+}
+
+// Returns closed polylines around the map's triangles, with the drawn ground on their left. None
+// passes through a place twice, and pieces of ground that meet only at corners have their own.
+pub fn ContourMap.outline(self) -> List<Polyline> {
+  outline.trace(@triangles).map(corners => Polyline {
+    points: corners.map(corner => @sites[corner].position),
+    is_closed: true,
+  })
 }
 
 // Contours the field named by `reading`, over the fields named by `x` and `y`. A record is skipped

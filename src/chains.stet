@@ -8,7 +8,8 @@ pub data Edge { below: Size, above: Size }
 pub type Chain = List<Edge>
 
 // `exits` leads from the edge by which the level enters a triangle to the one by which it leaves.
-pub fn join(take exits: Map<Edge, Edge>) -> List<Chain> {
+// An outline is joined in the same way, with steps from each of its sides to the next.
+pub fn join<E: Key + Plain>(take exits: Map<E, E>) -> List<List<E>> {
   spec steps = old exits
 
   claim every chain in result { is_path(chain, steps) and is_whole(chain, steps) }
@@ -19,7 +20,7 @@ pub fn join(take exits: Map<Edge, Edge>) -> List<Chain> {
   claim result.sum(chain => chain.size - 1) == steps.size
 
   starts = starts_of(exits)
-  var chains = List<Chain>()
+  var chains = List<List<E>>()
   for index, start in starts {
     invariant is_part(exits, steps) and keeps_chains_whole(exits, steps)
     invariant every i in 0..index { not exits.has(starts[i]) }
@@ -49,7 +50,7 @@ pub fn join(take exits: Map<Edge, Edge>) -> List<Chain> {
 
 // An open chain has to be followed from its start, which is an edge that no triangle is left by. So
 // those come first. Once their chains are gone, the rest are loops, which can start anywhere.
-fn starts_of(exits: Map<Edge, Edge>) -> List<Edge> {
+fn starts_of<E: Key + Plain>(exits: Map<E, E>) -> List<E> {
   claim never_merges(exits)
   claim every entry, _ in exits { result.has(entry) }
   claim every i, start in result {
@@ -60,14 +61,14 @@ fn starts_of(exits: Map<Edge, Edge>) -> List<Edge> {
 
   led_to = Set.of(exits.values())
   if led_to.size != exits.size { panic("no two triangles are left by the same edge") }
-  prove every edge: Edge { led_to.has(edge) == is_led_to(edge, exits) }
+  prove every edge: E { led_to.has(edge) == is_led_to(edge, exits) }
 
   entries = exits.keys()
   entries.filter(edge => not led_to.has(edge)) + entries
 }
 
 // Follows a chain from an edge until it ends or closes, and removes its steps from `exits`.
-fn follow(edit exits: Map<Edge, Edge>, start: Edge) -> Chain {
+fn follow<E: Key + Plain>(edit exits: Map<E, E>, start: E) -> List<E> {
   proved require exits.has(start) and never_merges(exits)
 
   claim is_path(result, old exits) and result[0] == start
@@ -100,44 +101,48 @@ fn follow(edit exits: Map<Edge, Edge>, start: Edge) -> Chain {
 
 // The rest is for the claims.
 
-pub spec fn is_path(chain: [Edge], steps: Map<Edge, Edge>) -> Bool {
+pub spec fn is_path<E: Key + Plain>(chain: [E], steps: Map<E, E>) -> Bool {
   chain.size >= 2 and every i in 1..chain.size { steps.get(chain[i - 1]) == chain[i] }
 }
 
 // Whether the chain closes, or else can't be made longer at either end.
-pub spec fn is_whole(chain: [Edge], steps: Map<Edge, Edge>) -> Bool {
+pub spec fn is_whole<E: Key + Plain>(chain: [E], steps: Map<E, E>) -> Bool {
   chain.first() is some(first)
     and chain.last() is some(last)
     and (first == last or not (is_led_to(first, steps) or steps.has(last)))
 }
 
-pub spec fn goes_on_from(chain: [Edge], edge: Edge) -> Bool {
+pub spec fn goes_on_from<E: Key + Plain>(chain: [E], edge: E) -> Bool {
   any i in 0..chain.size - 1 { chain[i] == edge }
 }
 
-pub spec fn is_led_to(edge: Edge, steps: Map<Edge, Edge>) -> Bool {
+pub spec fn is_led_to<E: Key + Plain>(edge: E, steps: Map<E, E>) -> Bool {
   any _, exit in steps { exit == edge }
 }
 
-spec fn never_merges(steps: Map<Edge, Edge>) -> Bool {
+spec fn never_merges<E: Key + Plain>(steps: Map<E, E>) -> Bool {
   every a, exit in steps {
     every b, other_exit in steps { a == b or exit != other_exit }
   }
 }
 
-spec fn is_part(rest: Map<Edge, Edge>, steps: Map<Edge, Edge>) -> Bool {
+spec fn is_part<E: Key + Plain>(rest: Map<E, E>, steps: Map<E, E>) -> Bool {
   every entry, exit in rest { steps.get(entry) == exit }
 }
 
 // Whether the rest has all of each chain or none of it.
-spec fn keeps_chains_whole(rest: Map<Edge, Edge>, steps: Map<Edge, Edge>) -> Bool {
+spec fn keeps_chains_whole<E: Key + Plain>(rest: Map<E, E>, steps: Map<E, E>) -> Bool {
   every entry, exit in steps {
     if steps.has(exit) { rest.has(entry) == rest.has(exit) }
   }
 }
 
 // Whether two steps in a row are both kept or both removed, unless the chain starts between them.
-spec fn cuts_only_at_start(chain: [Edge], before: Map<Edge, Edge>, after: Map<Edge, Edge>) -> Bool {
+spec fn cuts_only_at_start<E: Key + Plain>(
+  chain: [E],
+  before: Map<E, E>,
+  after: Map<E, E>,
+) -> Bool {
   chain.size > 0 and every entry, exit in before {
     if before.has(exit) {
       after.has(entry)
@@ -146,12 +151,12 @@ spec fn cuts_only_at_start(chain: [Edge], before: Map<Edge, Edge>, after: Map<Ed
   }
 }
 
-spec fn are_loops(steps: Map<Edge, Edge>) -> Bool {
+spec fn are_loops<E: Key + Plain>(steps: Map<E, E>) -> Bool {
   every _, exit in steps { steps.has(exit) }
 }
 
 // There are as many exits as entries, so if no chain has a start, none has an end.
-proof fn only_loops_are_left(rest: Map<Edge, Edge>, steps: Map<Edge, Edge>) {
+proof fn only_loops_are_left<E: Key + Plain>(rest: Map<E, E>, steps: Map<E, E>) {
   require is_part(rest, steps), keeps_chains_whole(rest, steps)
   require every entry, _ in rest { is_led_to(entry, steps) }
 
@@ -160,11 +165,11 @@ proof fn only_loops_are_left(rest: Map<Edge, Edge>, steps: Map<Edge, Edge>) {
   pigeonhole(rest.keys(), edge => edge, rest.values())
 }
 
-proof fn leaves_chains_whole(
-  chain: [Edge],
-  before: Map<Edge, Edge>,
-  after: Map<Edge, Edge>,
-  steps: Map<Edge, Edge>,
+proof fn leaves_chains_whole<E: Key + Plain>(
+  chain: [E],
+  before: Map<E, E>,
+  after: Map<E, E>,
+  steps: Map<E, E>,
 ) {
   require is_part(before, steps), keeps_chains_whole(before, steps)
   require is_path(chain, before), is_part(after, before), not after.has(chain[0])
