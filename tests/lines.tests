@@ -9,7 +9,7 @@ data Station { x: Int, y: Int, height: Height? }
 data Segment { from: Point, to: Point }
 
 // This is positive if going from a to b to c turns left.
-fn turn(a: Point, b: Point, c: Point) -> F64 {
+pub fn turn(a: Point, b: Point, c: Point) -> F64 {
   (b.x - a.x) * (c.y - a.y) - (b.y - a.y) * (c.x - a.x)
 }
 
@@ -53,7 +53,7 @@ fn plain_pieces(map: ContourMap, level: F64) -> List<Segment> {
   })
 }
 
-fn expect_every_piece_once(map: ContourMap, level: F64, lines: [Polyline]) {
+pub fn expect_every_piece_once(map: ContourMap, level: F64, lines: [Polyline]) {
   var pieces = plain_pieces(map, level)
   for line in lines {
     expect line.points.size >= 2
@@ -71,7 +71,7 @@ fn expect_every_piece_once(map: ContourMap, level: F64, lines: [Polyline]) {
 
 // Going counterclockwise around the border, a line starts where the readings fall past its level,
 // and ends where they rise. No two lines may use the same crossing.
-fn expect_unbroken(border: [(Site, Site)], level: F64, lines: [Polyline]) {
+pub fn expect_unbroken(border: [(Site, Site)], level: F64, lines: [Polyline]) {
   var starts = border.filter_map(((from, to)) => place_of(level, to, from))
   var ends = border.filter_map(((from, to)) => place_of(level, from, to))
   for line in lines {
