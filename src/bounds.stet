@@ -33,3 +33,51 @@ pub fn Bounds.corner_left_of(self, from: Point, to: Point) -> Point {
     y: if from.x < to.x { @high.y } else { @low.y },
   }
 }
+
+// The bounds of a list of things, best ordered so that neighbors are close. A search halves the
+// list into ever shorter runs, and passes over a run that's far away. No two runs are halved at the
+// same item, so `runs` keeps the bounds of each at that item's position.
+pub type BoundsTree { items: List<Bounds>, runs: List<Bounds> }
+
+pub fn BoundsTree.of(take items: List<Bounds>) -> BoundsTree {
+  var tree = BoundsTree { runs: copy items, items }
+  tree.measure(0, tree.items.size)
+  tree
+}
+
+pub fn middle_of(first: Size, stop: Size) -> Size { first + (stop - first) / 2 }
+
+fn BoundsTree.measure(edit self, first: Size, stop: Size) {
+  decreases stop - first
+
+  if stop - first < 2 { return }
+  middle = middle_of(first, stop)
+  @measure(first, middle)
+  @measure(middle, stop)
+  @runs[middle] = @run(first, middle).union(@run(middle, stop))
+}
+
+// The run has to be the whole list, or come from halving it at `middle_of` some number of times.
+pub fn BoundsTree.run(self, first: Size, stop: Size) -> Bounds {
+  if stop - first < 2 { @items[first] } else { @runs[middle_of(first, stop)] }
+}
+
+// Whether the item at any position is wanted. Runs whose bounds aren't near are passed over.
+pub fn BoundsTree.any(self, is_near: fn(Bounds) -> Bool, is_wanted: fn(Size) -> Bool) -> Bool {
+  not @items.is_empty() and @any_in(0, @items.size, is_near, is_wanted)
+}
+
+fn BoundsTree.any_in(
+  self,
+  first: Size,
+  stop: Size,
+  is_near: fn(Bounds) -> Bool,
+  is_wanted: fn(Size) -> Bool,
+) -> Bool {
+  decreases stop - first
+
+  if not is_near(@run(first, stop)) { return false }
+  if stop - first < 2 { return is_wanted(first) }
+  middle = middle_of(first, stop)
+  @any_in(first, middle, is_near, is_wanted) or @any_in(middle, stop, is_near, is_wanted)
+}

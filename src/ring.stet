@@ -1,16 +1,13 @@
 // A ring of points around some ground, such as a fence or a pond's shore.
 //
 // Every decision here is an exact turn or a comparison of coordinates, so none depends on rounding.
-import ./bounds { Bounds }
+import ./bounds { Bounds, BoundsTree, middle_of }
 import ./point { Point, turns_left }
 import ./problem { Problem, RingName }
 
 // Side i runs from point i to the next, and the last point repeats the first. No two sides meet,
 // except where one leads on to the next.
-//
-// A search halves the sides into ever shorter runs, and passes over a run that's far away. No two
-// runs are halved at the same point, so `runs` keeps the bounds of each at that point's position.
-pub type Ring { points: List<Point>, runs: List<Bounds> }
+pub type Ring { points: List<Point>, sides: BoundsTree }
 
 pub fn Ring.of(given: [Point], name: RingName) -> Ring fails Problem {
   if given.find_where(point => not (point.x.is_finite() and point.y.is_finite())) is some(index) {
@@ -24,8 +21,8 @@ pub fn Ring.of(given: [Point], name: RingName) -> Ring fails Problem {
   }
 
   if points.last() != points[0] { points.push(points[0]) }
-  var ring = Ring { runs: points.map(point => Bounds.between(point, point)), points }
-  ring.measure_runs(0, ring.side_count())
+  sides = List.filled_by(points.size - 1, side => Bounds.between(points[side], points[side + 1]))
+  ring = Ring { points, sides: BoundsTree.of(sides) }
   for side in 0..ring.side_count() {
     if ring.is_met(side) {
       fail :bad_ring(name, :meets_itself(ring.points[side], ring.points[side + 1]))
@@ -37,47 +34,14 @@ pub fn Ring.of(given: [Point], name: RingName) -> Ring fails Problem {
 
 fn Ring.side_count(self) -> Size { @points.size - 1 }
 
-fn middle_of(first: Size, stop: Size) -> Size { first + (stop - first) / 2 }
-
-fn Ring.measure_runs(edit self, first: Size, stop: Size) {
-  decreases stop - first
-
-  if stop - first < 2 { return }
-  middle = middle_of(first, stop)
-  @measure_runs(first, middle)
-  @measure_runs(middle, stop)
-  @runs[middle] = @bounds(first, middle).union(@bounds(middle, stop))
-}
-
-fn Ring.bounds(self, first: Size, stop: Size) -> Bounds {
-  if stop - first < 2 { return Bounds.between(@points[first], @points[stop]) }
-  @runs[middle_of(first, stop)]
-}
-
-// Whether any side in first..stop is wanted. Runs whose bounds aren't near are passed over.
-fn Ring.any_side(
-  self,
-  first: Size,
-  stop: Size,
-  is_near: fn(Bounds) -> Bool,
-  is_wanted: fn(Size) -> Bool,
-) -> Bool {
-  decreases stop - first
-
-  if not is_near(@bounds(first, stop)) { return false }
-  if stop - first < 2 { return is_wanted(first) }
-  middle = middle_of(first, stop)
-  @any_side(first, middle, is_near, is_wanted) or @any_side(middle, stop, is_near, is_wanted)
-}
+pub fn Ring.bounds(self) -> Bounds { @sides.run(0, @side_count()) }
 
 // Whether another side crosses this one or starts on it, apart from the next. A ring that touches
 // or runs back along itself has a side that starts on another.
 fn Ring.is_met(self, side: Size) -> Bool {
   (a, b) = (@points[side], @points[side + 1])
   around = Bounds.between(a, b)
-  @any_side(
-    0,
-    @side_count(),
+  @sides.any(
     bounds => bounds.meets(around),
     other => {
       if other == side or other == (side + 1) % @side_count() { return false }
@@ -92,12 +56,8 @@ pub type Placing = inside | outside | across
 
 // The corners have to run counterclockwise. `around` is their bounds.
 pub fn Ring.placing(self, corners: [Point; 3], around: Bounds) -> Placing {
-  if not @bounds(0, @side_count()).meets(around) { return :outside }
-
   // A sound ring has its inside along one side of it and its outside along the other, everywhere.
-  is_cut = @any_side(
-    0,
-    @side_count(),
+  is_cut = @sides.any(
     bounds => bounds.meets(around) and may_enter(bounds, corners),
     side => enters(@points[side], @points[side + 1], corners),
   )
@@ -115,6 +75,7 @@ fn enters(from: Point, to: Point, corners: [Point; 3]) -> Bool {
 
 // A long, slanting triangle fills little of its own bounds, and this rules out the rest of them.
 fn may_enter(bounds: Bounds, corners: [Point; 3]) -> Bool {
+  if bounds.has(corners[0]) { return true }
   every_side(corners, (a, b) => turns_left(a, b, bounds.corner_left_of(a, b)))
 }
 
@@ -135,7 +96,7 @@ fn Ring.crosses_ray_oddly(self, first: Size, stop: Size, corners: [Point; 3]) ->
   decreases stop - first
 
   // A run that stays clear of the ray's start counts the same as a straight side between its ends.
-  if stop - first < 2 or not @bounds(first, stop).has(corners[0]) {
+  if stop - first < 2 or not @sides.run(first, stop).has(corners[0]) {
     return crosses_ray(@points[first], @points[stop], corners)
   }
 

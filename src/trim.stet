@@ -1,5 +1,5 @@
 // Drops the triangles that aren't over surveyed ground.
-import ./bounds { Bounds }
+import ./bounds { Bounds, BoundsTree }
 import ./delaunay { Triangle }
 import ./mesh { Mesh }
 import ./point { Point, is_farther_than }
@@ -8,18 +8,18 @@ import ./ring { Ring }
 import ./survey { Site }
 
 // The caller's limits on the ground, once they've been checked.
-pub type Trim { max_edge: F64?, boundary: Ring?, holes: List<Ring> }
+pub type Trim { max_edge: F64?, boundary: Ring?, holes: List<Ring>, hole_bounds: BoundsTree }
 
 pub fn Trim.of(max_edge: F64?, boundary: [Point]?, holes: [List<Point>]) -> Trim fails Problem {
   if max_edge is some(length) and not (length.is_finite() and length > 0.0) {
     fail :bad_max_edge(length)
   }
 
-  Trim {
-    max_edge,
-    boundary: if boundary is some(points) { Ring.of(points, :boundary) } else { none },
-    holes: List.filled_by(holes.size, index => Ring.of(holes[index], :hole(index))),
-  }
+  fence = if boundary is some(points) { some(Ring.of(points, :boundary)) } else { none }
+  var ponds = List.filled_by(holes.size, index => Ring.of(holes[index], :hole(index)))
+  ponds.sort_by(pond => pond.bounds().low.x)
+  hole_bounds = BoundsTree.of(ponds.map(pond => pond.bounds()))
+  Trim { max_edge, boundary: fence, holes: ponds, hole_bounds }
 }
 
 pub fn Trim.is_empty(self) -> Bool {
@@ -37,7 +37,10 @@ fn Trim.rules_out(self, corners: [Point; 3]) -> Bool {
   around = Bounds.between(corners[0], corners[1]).union(Bounds.between(corners[1], corners[2]))
   (@max_edge is some(length) and has_longer_side(corners, length))
     or (@boundary is some(ring) and ring.placing(corners, around) is not :inside)
-    or @holes.any(hole => hole.placing(corners, around) is not :outside)
+    or @hole_bounds.any(
+      bounds => bounds.meets(around),
+      hole => @holes[hole].placing(corners, around) is not :outside,
+    )
 }
 
 fn has_longer_side(corners: [Point; 3], length: F64) -> Bool {

@@ -46,6 +46,12 @@ fn Limits.rule_out(self, corners: [Point]) -> Bool {
     or @holes.any(hole => shared_area(hole, corners) > 1e-9)
 }
 
+fn Limits.kept_triangles(self, whole: ContourMap) -> List<Triangle> {
+  whole.triangles.filter(triangle => {
+    not @rule_out(triangle.map(corner => whole.sites[corner].position))
+  })
+}
+
 fn Limits.draw(self, stations: [Station], over: Span) -> ContourMap {
   contours.draw(
     stations,
@@ -123,10 +129,7 @@ test "a trimmed map has just the ground, levels and lines that the model gives" 
   whole = contours.draw(stations, "height", :step(2.5), over)
   map = limits.draw(stations, over)
   expect map.sites == whole.sites and map.used == whole.used and map.skipped == whole.skipped
-  expect map.triangles == whole.triangles.filter(triangle => {
-    not limits.rule_out(triangle.map(corner => whole.sites[corner].position))
-  })
-
+  expect map.triangles == limits.kept_triangles(whole)
   if map.triangles == whole.triangles { expect map == whole }
 
   indexes = List.filled_by(whole.sites.size, i => i)
@@ -169,4 +172,17 @@ test "the same triangles are dropped at any scale" (seed: Int) {
 
   expect moved.draw(moved_stations, :measured).triangles
     == limits.draw(stations, :measured).triangles
+}
+
+test "each of many small holes drops its own triangles" (seed: Int, count: Few) {
+  var rng = random.new(seed), holes = List<List<Point>>()
+  stations = some_stations(edit rng, 40)
+  for _ in 0..count {
+    corner = some_point(edit rng, -2, 18) * 0.5
+    holes.push(hill.points([(0, 0), (0.25, 0), (0, 0.25)]).map(offset => corner + offset))
+  }
+
+  limits = Limits { max_edge: none, boundary: none, holes }
+  whole = contours.draw(stations, "height")
+  expect limits.draw(stations, :measured).triangles == limits.kept_triangles(whole)
 }
