@@ -89,7 +89,9 @@ pub fn draw<R: record of Field>(
   // This keeps the levels between the type's limits even if neither could be read. A level can
   // still fall in a gap that the type leaves between them, if that's written without an `or`.
   claim if succeeds and over is :measured {
-    every contour in result.contours { survey.is_between_readings(contour.level, result.sites) }
+    every contour in result.contours {
+      trim.is_between_remaining(contour.level, result.sites, result.cut_off)
+    }
   }
 
   claim if succeeds {
@@ -114,6 +116,9 @@ pub fn draw<R: record of Field>(
 
   claim if succeeds and spacing is :at_most(count) { result.contours.size <= count }
   claim if succeeds and spacing is :step(_) { result.contours.size <= max_levels }
+  claim if max_edge is some(length) and not (0.0 < length < F64.infinity()) {
+    fails :bad_max_edge(_)
+  }
 
   limits = Trim.of(max_edge, boundary, holes)
   readings = fields.column(records, reading)
@@ -139,6 +144,11 @@ fn map_of(
   }
 
   claim if succeeds { identical(result.sites, old found.sites) }
+  claim if succeeds and over is :measured {
+    every contour in result.contours {
+      trim.is_between_remaining(contour.level, result.sites, result.cut_off)
+    }
+  }
 
   // Only trimming makes the levels depend on the triangles. Without it they're chosen first, so
   // that a refusal needn't wait for those.

@@ -1,6 +1,8 @@
 // This file is only here for the proofs. The claims of a generic function are proved for the types
 // that it's called with, so this calls `draw` with a record that has each kind of field.
-import ./contours { ContourMap, Problem, Site, Spacing, Span }
+import ./contours { ContourMap, Point, Problem, Site, Spacing, Span, Triangle }
+import ./src/point { is_farther_than }
+import ./src/trim { are_cut_off }
 
 pub type Ph = F64 where 0.0 <= it <= 14.0
 pub type Rainfall = Decimal(1)
@@ -33,6 +35,62 @@ pub proof fn too_many_is_true(
     if draw_samples(samples, reading, spacing, over, "x", "y", other_limit) returns map {
       map.contours.size > limit
     }
+  }
+}
+
+pub fn draw_trimmed(
+  samples: [Sample],
+  spacing: Spacing,
+  over: Span,
+  max_edge: F64?,
+  boundary: [Point]?,
+  holes: [List<Point>],
+) -> ContourMap fails Problem {
+  contours.draw(samples, "ph", spacing, over, max_edge: max_edge, boundary: boundary, holes: holes)
+}
+
+// Trimming takes whole triangles away and lists the sites that lost all of theirs. If it takes
+// none, it changes nothing.
+pub proof fn trimming_only_drops_triangles(
+  samples: [Sample],
+  spacing: Spacing,
+  over: Span,
+  max_edge: F64?,
+  boundary: [Point]?,
+  holes: [List<Point>],
+) {
+  claim if draw_trimmed(samples, spacing, over, none, none, []) returns whole
+      and draw_trimmed(samples, spacing, over, max_edge, boundary, holes) returns map {
+    identical(map.sites, whole.sites)
+      and map.used == whole.used
+      and map.skipped == whole.skipped
+      and (every triangle in map.triangles { whole.triangles.has(triangle) })
+      and are_cut_off(map.cut_off, whole.triangles, map.triangles)
+  }
+
+  claim if draw_trimmed(samples, spacing, over, none, none, []) returns whole
+      and draw_trimmed(samples, spacing, over, max_edge, boundary, holes) returns map {
+    if map.triangles == whole.triangles { identical(map, whole) }
+  }
+
+  claim if draw_trimmed(samples, spacing, over, none, none, []) returns whole
+      and draw_trimmed(samples, spacing, over, max_edge, boundary, holes) returns map
+      and max_edge is some(length) {
+    every triangle in whole.triangles {
+      if has_long_side(triangle, whole.sites, length) {
+        not map.triangles.has(triangle)
+      } else {
+        map.triangles.has(triangle) or boundary is not none or holes.size > 0
+      }
+    }
+  }
+}
+
+spec fn has_long_side(triangle: Triangle, sites: [Site], length: F64) -> Bool {
+  any i in 0..3 {
+    sites.get(triangle[i]) is some(from)
+      and sites.get(triangle[(i + 1) % 3]) is some(to)
+      and is_farther_than(from.position, to.position, length)
   }
 }
 

@@ -11,6 +11,12 @@ import ./survey { Site }
 pub type Trim { max_edge: F64?, boundary: Ring?, holes: List<Ring>, hole_bounds: BoundsTree }
 
 pub fn Trim.of(max_edge: F64?, boundary: [Point]?, holes: [List<Point>]) -> Trim fails Problem {
+  claim fails :bad_max_edge(_) == (max_edge is some(length) and not (0.0 < length < F64.infinity()))
+  claim succeeds or fails :bad_max_edge(_) or fails :bad_ring(..)
+  claim if max_edge is none and boundary is none and holes.is_empty() {
+    succeeds and result.is_empty()
+  }
+
   if max_edge is some(length) and not (length.is_finite() and length > 0.0) {
     fail :bad_max_edge(length)
   }
@@ -50,33 +56,81 @@ fn has_longer_side(corners: [Point; 3], length: F64) -> Bool {
 
 // Returns the sites that have a triangle in the whole mesh, and none among those that were kept.
 pub fn cut_off_sites(whole: Mesh, kept: [Triangle]) -> List<Size> {
+  claim are_cut_off(result, whole.triangles, kept)
+  claim if kept == whole.triangles { result.is_empty() }
+
   had_triangle = mark_corners(whole.triangles, whole.sites.size)
   has_triangle = mark_corners(kept, whole.sites.size)
   var cut_off = List<Size>()
   for site in 0..whole.sites.size {
+    invariant every earlier: Size {
+      cut_off.has(earlier)
+        == (earlier < site and had_triangle[earlier] and not has_triangle[earlier])
+    }
+
+    invariant every earlier in cut_off { earlier < site }
+    invariant every i in 1..cut_off.size { cut_off[i - 1] < cut_off[i] }
+
     if had_triangle[site] and not has_triangle[site] { cut_off.push(site) }
   }
 
+  prove if cut_off.size > 0 { cut_off.has(cut_off[0]) }
   cut_off
 }
 
 fn mark_corners(triangles: [Triangle], site_count: Size) -> List<Bool> {
-  var is_corner = List.filled(site_count, false)
-  for [a, b, c] in triangles {
-    is_corner[a] = true
-    is_corner[b] = true
-    is_corner[c] = true
+  claim result.size == site_count
+  claim every site: Size {
+    is_corner(site, triangles) == (site < site_count and result[site])
   }
 
-  is_corner
+  var marks = List.filled(site_count, false)
+  for done, [a, b, c] in triangles {
+    invariant every site: Size {
+      is_corner(site, triangles[..done]) == (site < site_count and marks[site])
+    }
+
+    marks[a] = true
+    marks[b] = true
+    marks[c] = true
+  }
+
+  marks
 }
 
 pub fn remaining_sites(sites: [Site], cut_off: [Size]) -> List<Site> {
+  claim every site in result {
+    any index, original in sites { identical(original, site) and not cut_off.has(index) }
+  }
+
+  claim if cut_off.is_empty() { identical(result, sites) }
+
   gone = Set.of(cut_off)
   var remaining = List<Site>()
   for index, site in sites {
+    invariant if cut_off.is_empty() { identical(remaining, sites[..index]) }
+
     if not gone.has(index) { remaining.push(site) }
   }
 
   remaining
+}
+
+// The rest is for the claims.
+
+pub spec fn are_cut_off(cut_off: [Size], whole: [Triangle], kept: [Triangle]) -> Bool {
+  (every i in 1..cut_off.size { cut_off[i - 1] < cut_off[i] }) and every site: Size {
+    cut_off.has(site) == (is_corner(site, whole) and not is_corner(site, kept))
+  }
+}
+
+spec fn is_corner(site: Size, triangles: [Triangle]) -> Bool {
+  any triangle in triangles {
+    triangle[0] == site or triangle[1] == site or triangle[2] == site
+  }
+}
+
+pub spec fn is_between_remaining(number: F64, sites: [Site], cut_off: [Size]) -> Bool {
+  (any index, site in sites { site.reading < number and not cut_off.has(index) })
+    and any index, site in sites { number < site.reading and not cut_off.has(index) }
 }
