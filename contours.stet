@@ -51,6 +51,13 @@ pub data ContourMap {
 // Returns closed polylines around the map's triangles, with the drawn ground on their left. None
 // passes through a place twice, and pieces of ground that meet only at corners have their own.
 pub fn ContourMap.outline(self) -> List<Polyline> {
+  spec loops = outline.trace(@triangles)
+
+  claim outline.is_outline(loops, @triangles) and result.size == loops.size
+  claim every i, line in result {
+    line.is_closed and identical(line.points, loops[i].map(corner => @sites[corner].position))
+  }
+
   outline.trace(@triangles).map(corners => Polyline {
     points: corners.map(corner => @sites[corner].position),
     is_closed: true,

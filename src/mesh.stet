@@ -269,7 +269,7 @@ spec fn Mesh.passes(self, triangle: Triangle, entry: Edge, exit: Edge, level: F6
 }
 
 // Whether the triangle has this side, going counterclockwise.
-spec fn is_side(triangle: Triangle, from: Size, to: Size) -> Bool {
+pub spec fn is_side(triangle: Triangle, from: Size, to: Size) -> Bool {
   [a, b, c] = triangle
   (from, to) == (a, b) or (from, to) == (b, c) or (from, to) == (c, a)
 }
