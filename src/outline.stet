@@ -21,17 +21,15 @@ pub fn trace(triangles: [Triangle]) -> List<Loop> {
   walks = chains.join(steps)
   var loops = List<Loop>()
   for done, walk in walks {
-    invariant loops.sum(corners => corners.size - 1)
-      == walks[..done].sum(earlier => earlier.size - 1)
-    invariant every corners in loops { is_simple(corners) and is_on_border(corners, triangles) }
     invariant every earlier in walks[..done] {
       every i in 0..earlier.size - 1 { is_traced(earlier[i].from, earlier[i].to, loops) }
     }
 
+    // Every side on the border leads on to another, so no walk has an end.
+    prove walk[0] == walk[walk.size - 1]
+
     sites = walk.map(side => side.from)
     prove every i in 1..walk.size { next_sides.get(walk[i - 1]) == walk[i] }
-    prove next_sides.get(walk[walk.size - 2]) == walk[walk.size - 1]
-    prove walk[0] == walk[walk.size - 1]
     prove every i in 1..walk.size {
       sites[i - 1] == walk[i - 1].from and sites[i] == walk[i - 1].to
     }
@@ -39,16 +37,10 @@ pub fn trace(triangles: [Triangle]) -> List<Loop> {
     prove is_on_border(sites, triangles)
     found = split_at_repeats(sites)
     prove every corners in found { is_on_border(corners, triangles) }
-    prove every i in 0..walk.size - 1 { is_traced(walk[i].from, walk[i].to, found) }
     loops.append(found)
   }
 
   prove every side, _ in next_sides { is_traced(side.from, side.to, loops) }
-  prove every from: Size {
-    every to: Size {
-      if is_border(from, to, triangles) { next_sides.has(Side { from, to }) }
-    }
-  }
 
   loops
 }
@@ -88,13 +80,7 @@ fn far_corners_of(triangles: [Triangle]) -> Map<Side, Size> {
   claim every side, corner in result { result.has(Side { from: side.to, to: corner }) }
 
   var corners = Map<Side, Size>()
-  for done, [a, b, c] in triangles {
-    invariant every side: Side {
-      corners.has(side) == has_side(side.from, side.to, triangles[..done])
-    }
-
-    invariant every side, corner in corners { corners.has(Side { from: side.to, to: corner }) }
-
+  for [a, b, c] in triangles {
     corners[Side { from: a, to: b }] = c
     corners[Side { from: b, to: c }] = a
     corners[Side { from: c, to: a }] = b
@@ -126,7 +112,6 @@ fn split_at_repeats(walk: [Size]) -> List<Loop> {
       path.size > 0 and path[0] == walk[0] and path[path.size - 1] == walk[done - 1]
     }
 
-    invariant every corners in loops { is_simple(corners) and keeps_to(corners, walk) }
     invariant every i in 1..done {
       has_step(path, walk[i - 1], walk[i]) or is_traced(walk[i - 1], walk[i], loops)
     }

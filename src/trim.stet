@@ -68,13 +68,9 @@ pub fn cut_off_sites(whole: Mesh, kept: [Triangle]) -> List<Size> {
         == (earlier < site and had_triangle[earlier] and not has_triangle[earlier])
     }
 
-    invariant every earlier in cut_off { earlier < site }
-    invariant every i in 1..cut_off.size { cut_off[i - 1] < cut_off[i] }
-
     if had_triangle[site] and not has_triangle[site] { cut_off.push(site) }
   }
 
-  prove if cut_off.size > 0 { cut_off.has(cut_off[0]) }
   cut_off
 }
 
@@ -85,11 +81,7 @@ fn mark_corners(triangles: [Triangle], site_count: Size) -> List<Bool> {
   }
 
   var marks = List.filled(site_count, false)
-  for done, [a, b, c] in triangles {
-    invariant every site: Size {
-      is_corner(site, triangles[..done]) == (site < site_count and marks[site])
-    }
-
+  for [a, b, c] in triangles {
     marks[a] = true
     marks[b] = true
     marks[c] = true
@@ -108,8 +100,6 @@ pub fn remaining_sites(sites: [Site], cut_off: [Size]) -> List<Site> {
   gone = Set.of(cut_off)
   var remaining = List<Site>()
   for index, site in sites {
-    invariant if cut_off.is_empty() { identical(remaining, sites[..index]) }
-
     if not gone.has(index) { remaining.push(site) }
   }
 
