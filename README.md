@@ -43,11 +43,14 @@ demo/main.stet reads a soil survey from CSV and prints a picture of it:
 | Argument | Default | Meaning |
 |-|-|-|
 | `spacing` | `:at_most(10)` | `:at_most(n)` uses the finest step of 1, 2, 2.5 or 5 times a power of ten that gives no more than n levels. `:step(s)` uses every multiple of s. |
-| `over` | `:measured` | `:measured` keeps the levels strictly between the lowest and highest readings on the map. `:declared` spreads them over the whole declared range, so that different surveys share their levels. |
+| `over` | `:measured` | `:measured` keeps the levels strictly between the lowest and highest readings of the sites that aren't cut off. `:declared` spreads them over the whole declared range, so that different surveys share their levels. |
 | `x`, `y` | `"x"`, `"y"` | The fields that hold the coordinates, which should be on a plane and in one unit. |
 | `max_levels` | `10_000` | The most levels that a `:step` may give, which has to be at least 1. More are refused as `:too_many_levels(step, max_levels, low, high)`, where the last two are the ends of the range to be covered, so a stray reading shows up as one of them. `:at_most` takes no notice of it. |
+| `max_edge` | `none` | Drops each triangle that has a longer side. It has to be finite and above 0, or it's refused as `:bad_max_edge(length)`. |
+| `boundary` | `none` | A ring of `Point`s. Drops each triangle that has any area outside it. |
+| `holes` | `[]` | A list of rings. Drops each triangle that shares any area with one. They may overlap, and reach beyond the boundary. |
 
-The result has `contours` (each a `level` and its `lines`), `used`, `skipped`, the `declared_range`, and the `sites` and `triangles` that the lines were drawn over. A line has `points` and `is_closed`. Higher readings are on its left, and a closed one ends by repeating its first point. Lines reach to the points' convex hull, where long, thin triangles can bend them or carry them along the border, as on a grid that's turned from the axes.
+The result has `contours` (each a `level` and its `lines`), `used`, `skipped`, the `declared_range`, the `sites` and `triangles` that the lines were drawn over, and the sites that trimming `cut_off`. A line has `points` and `is_closed`. Higher readings are on its left, and a closed one ends by repeating its first point. Unless you trim the map, lines reach to the points' convex hull, where long, thin triangles can bend them or carry them along the border, as on a grid that's turned from the axes.
 
 - **Fields.** A reading or a coordinate can be a float, an integer or a Decimal, refined, distinct or optional. The record's other fields can be anything. A `data` record needs nothing more. One that's declared with `type` has private fields, so it has to say `Sample is contours.Field { may read }`.
 - **Absence.** A record is skipped if its reading or a coordinate is none or NaN. Otherwise an infinite one is refused. A code such as -999 counts as a reading, so change it to none first, as shown below.
@@ -55,6 +58,42 @@ The result has `contours` (each a `level` and its `lines`), `used`, `skipped`, t
 - **A gap.** If one of those other conditions has the word `or`, as `it == -999.0 or 0.0 <= it <= 14.0` does, `:measured` is refused too, whatever the readings are. A gap that's written some other way, such as `it is -999 | 0..=14` or in a function that the condition calls, isn't seen, and `:measured` may put levels in it.
 
 A million points take 2 to 7 seconds and up to 700 MB.
+
+## Trimming to the ground that was surveyed
+Here a far station is cut off, and a pond takes one side of a hill.
+
+```stet
+import survey/contours { Point }
+
+data Sample { x: F64, y: F64, height: F64 }
+
+fn main() {
+  samples = [(0, 0, 0), (8, 0, 0), (8, 8, 0), (0, 8, 0), (4, 4, 10), (40, 4, 100)]
+    .map(((x, y, height)) => Sample { x: F64(x), y: F64(y), height: F64(height) })
+  pond: List<Point> = [Point { x: 3, y: 1 }, Point { x: 5, y: 1 }, Point { x: 4, y: 2 }]
+
+  map = contours.draw(samples, "height", :step(5), max_edge: 10, holes: [pond])
+  Console.print("cut off: {map.cut_off.map(site => map.sites[site].reading)}")
+  for line in map.contours[0].lines + map.outline() {
+    Console.print("{line.points.map(point => (point.x, point.y))}")
+  }
+}
+```
+```text
+cut off: [100]
+[(6, 2), (6, 6), (2, 6), (2, 2)]
+[(0, 8), (0, 0), (4, 4), (8, 0), (8, 8), (0, 8)]
+```
+
+Trimming only takes whole triangles away, and a line stops where it meets one that was dropped. Lengths and areas are judged exactly, on the numbers as floats, and touching a ring drops nothing.
+
+- **Choosing `max_edge`.** Start at two or three times the usual distance between neighboring samples, and look at the outline. Raise it if gaps open in ground that you covered, and lower it if lines still run along the edge. On a square grid it has to be more than the diagonal, which is 1.42 times the spacing. With transects, go by the distance between them.
+- **Leave a margin between a ring and the samples on it.** A triangle is dropped for the least sliver on the wrong side, and GPS scatter, or just rounding on a slanting fence, puts some of those samples there. So move the boundary outward, and a hole's ring inward, by more than the error in your positions.
+- **Rings** may be concave, and run either way round. A point that repeats the one before is ignored, as is a last point that repeats the first. A bad one is refused as `:bad_ring(ring, fault)`. The ring is `:boundary` or `:hole(index)`, counted from 0. The fault is `:not_finite(index)` for one of its points, `:too_few_points` if fewer than three differ, or `:meets_itself(from, to)` for a side on which it crosses, touches or runs back along itself.
+- **`cut_off`** has the positions in `sites`, in rising order, of those that had triangles and lost them all. They still count as `used`, but `:measured` levels leave their readings out.
+- **`map.outline()`** gives closed polylines around any map's triangles, with the drawn ground on their left, so they run clockwise around a gap. Pieces that meet only at corners have separate ones. It's worked out on each call.
+
+With a 5,000-point fence and 50 ponds, 200,000 points and their outline take about a second. A walked fence's length hardly matters, since a triangle is only compared with the sides whose upright rectangles reach it. But long, slanting sides are slow: 200 that each span the whole survey take 4 seconds, and 5,000 take over a minute.
 
 ## Turning a code into none
 Copy the records into a type whose reading is optional, and has no `or`.
@@ -88,7 +127,7 @@ fn main() {
 
 ## What's proved
 The proofs are checked for the record types in proved.stet. For every map that `draw` returns:
-- **Levels are in range.** Each is inside the map's `declared_range`. With `:measured`, each is also strictly between two readings, however little of your type's range could be read. If your type rules out numbers between those two without an `or`, a level may be one of them.
+- **Levels are in range.** Each is inside the map's `declared_range`. With `:measured`, each is also strictly between the readings of two sites that aren't cut off, however little of your type's range could be read. If your type rules out numbers between those two without an `or`, a level may be one of them.
 - **No level is beyond a whole-number limit,** for four sample types: an optional percentage, a u8 that its record bounds, and two records whose conditions can't be read, for which `:declared` is refused. Reading the limits of any other type, including float and Decimal bounds, is only tested.
 - **The levels are strictly increasing,** and there are no more than `:at_most` allows, or than `max_levels` with a `:step`. That neighboring levels differ is checked as each is made, and a step that's too fine for floats is refused.
 - **The points used plus the points skipped equal the number of records.** Those used are the ones whose three numbers are present.
@@ -96,13 +135,18 @@ The proofs are checked for the record types in proved.stet. For every map that `
 - **Each vertex is where an edge reaches the level.** The edge belongs to one of the map's triangles, with one corner below the level and the other at or above it. The vertex is within 0.000001 of the interpolated place in x and in y, if coordinates are within ±1e8 and readings within ±1e50. Larger numbers, and edges shorter than that tolerance, are only tested.
 - **No line is left out or broken, on the map's triangles.** Every triangle that a level cuts has its piece in one of that level's lines, unless the piece has no length. Every step of a line is such a piece. A line either closes, or starts and ends on edges that have a triangle on one side only. This relies on no two triangles lying on the same side of an edge that a level crosses, which is checked on every call, and would panic.
 
+Those hold for trimmed maps too, on the triangles that are kept. So every step of a line is in a kept triangle, and each line closes or ends on the outline. Also:
+- **Trimming only takes triangles away.** For one sample record, wherever the trimmed and untrimmed calls both give a map, they have the same `sites`, `used` and `skipped`, each kept triangle is one of the untrimmed map's, and `cut_off` is just the sites that lost all of theirs, in rising order. If no triangle is dropped, the maps are identical. That the trimmed call does then give a map is only tested.
+- **`max_edge` drops just the triangles that it finds a longer side in,** for the same record, and a bad one is always refused. That lengths are compared exactly is only tested, as is all that a boundary or a hole drops, and which rings are refused.
+- **The outline has each side with a triangle on one side only, once, and nothing else.** Each polyline follows its triangles' sides in their own direction, closes, and otherwise repeats no site. That pieces which meet at corners have separate ones is only tested.
+
 For two sample records with an `or`, one in the field's type and one in the record's `where`, it's proved that every call is refused. Other places for an `or`, and which condition is named, are only tested (tests/gaps.tests).
 
 For one sample record, it's proved that if a call is refused for too many levels, any map that it gives with another limit does have more than the first allowed. That a high enough limit gives a map at all is only tested.
 
 For the sample percentage, it's also proved that `:at_most` one or more levels is never refused if the coordinates are finite.
 
-The proofs don't show that `draw` never panics or always returns. They'd also allow a map with no levels or no triangles, which only the tests rule out.
+The proofs don't show that `draw` or `outline` never panics or always returns. They'd also allow a map with no levels or no triangles, which only the tests rule out.
 
 ## What's only tested
 - The levels are all of the round ones described above, by comparison with whole-number arithmetic.
@@ -112,5 +156,9 @@ The proofs don't show that `draw` never panics or always returns. They'd also al
 - Records at one place give it the float that's nearest to their mean, by comparison with whole-number arithmetic.
 - The triangles are a counterclockwise Delaunay triangulation of the sites, with no gaps or overlaps, by brute force, including on grids, circles, lines and extreme coordinates. So it's only tested that their border is the edge of the surveyed area, and that higher readings are on a line's left.
 - No piece of a line is drawn twice, by comparing the maps of scattered and crowded surveys with contouring each triangle separately (tests/lines.tests).
-- Neither skipped records nor the order of the records affect the lines.
+- Neither skipped records nor the order of the records affect the lines, and their order doesn't affect the outline.
+- A triangle is dropped just when `max_edge`, the boundary or a hole rules it out, by comparison with clipping each ring to each triangle, and the same ones are dropped at extreme scales. A trimmed map has all of its levels, and each piece of their lines once (tests/ground.tests).
+- A ring is refused just when comparing every pair of its sides finds a fault (src/ring.tests).
+- Each polyline of an outline keeps to one piece of ground, for random choices of triangles (tests/outline.tests).
 - Surveys of 100,000 points in five layouts give the lines of a known slope (test/large.stet).
+- Surveys of 200,000 points are trimmed by a 5,000-point fence and 50 ponds in under 10 seconds, with no vertex outside the fence or in a pond (test/fenced.stet).

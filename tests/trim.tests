@@ -185,3 +185,11 @@ test "a bad ring's message says which it is, and what's wrong" {
   expect "{Problem.bad_ring(:hole(0), fault)}"
     == "hole 0 crosses, touches or runs back along itself, on its side from (0, 1) to (8, 2.5)"
 }
+
+test "README.md's example trims by max_edge and a pond together" {
+  pond = points([(3, 1), (5, 1), (4, 2)])
+  map = contours.draw(hill() + [sample(40, 4, 100)], "value", :step(5), max_edge: 10, holes: [pond])
+  expect map.cut_off == [5] and open_lines(map) == [points([(6, 2), (6, 6), (2, 6), (2, 2)])]
+  expect map.outline().map(line => from_lowest(line.points))
+    == [points([(0, 0), (4, 4), (8, 0), (8, 8), (0, 8)])]
+}
