@@ -128,14 +128,14 @@ fn main() {
 ## What's proved
 The proofs are checked for the record types in proved.stet. For every map that `draw` returns:
 - **Levels are in range.** Each is inside the map's `declared_range`. With `:measured`, each is also strictly between the readings of two sites that aren't cut off, however little of your type's range could be read. If your type rules out numbers between those two without an `or`, a level may be one of them.
-- **No level is beyond a whole-number limit,** for four sample types: an optional percentage, a u8 that its record bounds, and two records whose conditions can't be read, for which `:declared` is refused. Reading the limits of any other type, including float and Decimal bounds, is only tested.
+- **No level is beyond a whole-number limit,** for untrimmed maps of four sample types: an optional percentage, a u8 that its record bounds, and two records whose conditions can't be read, for which `:declared` is refused. Reading the limits of any other type, including float and Decimal bounds, is only tested.
 - **The levels are strictly increasing,** and there are no more than `:at_most` allows, or than `max_levels` with a `:step`. That neighboring levels differ is checked as each is made, and a step that's too fine for floats is refused.
 - **The points used plus the points skipped equal the number of records.** Those used are the ones whose three numbers are present.
-- **There's one site for each place where the reading was taken, and no other.** A lone reading is kept exactly. That a mean is between the lowest and highest readings at its place is checked on every call. That the right numbers are read from a record is proved for an optional float over a float x and an Int y, and only tested for other fields.
+- **There's one site for each place where the reading was taken, and no other.** A lone reading is kept exactly. That a mean is between the lowest and highest readings at its place is checked on every call. That the right numbers are read from a record is proved for an untrimmed map of an optional float over a float x and an Int y, and only tested for other fields.
 - **Each vertex is where an edge reaches the level.** The edge belongs to one of the map's triangles, with one corner below the level and the other at or above it. The vertex is within 0.000001 of the interpolated place in x and in y, if coordinates are within ±1e8 and readings within ±1e50. Larger numbers, and edges shorter than that tolerance, are only tested.
 - **No line is left out or broken, on the map's triangles.** Every triangle that a level cuts has its piece in one of that level's lines, unless the piece has no length. Every step of a line is such a piece. A line either closes, or starts and ends on edges that have a triangle on one side only. This relies on no two triangles lying on the same side of an edge that a level crosses, which is checked on every call, and would panic.
 
-Those hold for trimmed maps too, on the triangles that are kept. So every step of a line is in a kept triangle, and each line closes or ends on the outline. Also:
+Except where they say otherwise, those hold for trimmed maps too, on the triangles that are kept. So every step of a line is in a kept triangle, and each line closes or ends on the outline. Also:
 - **Trimming only takes triangles away.** For one sample record, wherever the trimmed and untrimmed calls both give a map, they have the same `sites`, `used` and `skipped`, each kept triangle is one of the untrimmed map's, and `cut_off` is just the sites that lost all of theirs, in rising order. If no triangle is dropped, the maps are identical. That the trimmed call does then give a map is only tested.
 - **`max_edge` drops just the triangles that it finds a longer side in,** for the same record, and a bad one is always refused. That lengths are compared exactly is only tested, as is all that a boundary or a hole drops, and which rings are refused.
 - **The outline has each side with a triangle on one side only, once, and nothing else.** Each polyline follows its triangles' sides in their own direction, closes, and otherwise repeats no site. That pieces which meet at corners have separate ones is only tested.
@@ -144,7 +144,7 @@ For two sample records with an `or`, one in the field's type and one in the reco
 
 For one sample record, it's proved that if a call is refused for too many levels, any map that it gives with another limit does have more than the first allowed. That a high enough limit gives a map at all is only tested.
 
-For the sample percentage, it's also proved that `:at_most` one or more levels is never refused if the coordinates are finite.
+For the sample percentage, it's also proved that `:at_most` one or more levels is never refused if the coordinates are finite, with no rings and any good `max_edge`, even one that cuts off every site.
 
 The proofs don't show that `draw` or `outline` never panics or always returns. They'd also allow a map with no levels or no triangles, which only the tests rule out.
 

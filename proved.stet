@@ -16,8 +16,11 @@ pub fn draw_samples(
   x: Str,
   y: Str,
   max_levels: Int,
+  max_edge: F64?,
+  boundary: [Point]?,
+  holes: [List<Point>],
 ) -> ContourMap fails Problem {
-  contours.draw(samples, reading, spacing, over, x, y, max_levels)
+  contours.draw(samples, reading, spacing, over, x, y, max_levels, max_edge, boundary, holes)
 }
 
 // A limit only refuses a map that has more levels than it allows.
@@ -28,11 +31,34 @@ pub proof fn too_many_is_true(
   over: Span,
   limit: Int,
   other_limit: Int,
+  max_edge: F64?,
+  boundary: [Point]?,
+  holes: [List<Point>],
 ) {
-  claim if draw_samples(samples, reading, spacing, over, "x", "y", limit) fails :too_many_levels(
-    ..
-  ) {
-    if draw_samples(samples, reading, spacing, over, "x", "y", other_limit) returns map {
+  claim if draw_samples(
+    samples,
+    reading,
+    spacing,
+    over,
+    "x",
+    "y",
+    limit,
+    max_edge,
+    boundary,
+    holes,
+  ) fails :too_many_levels(..) {
+    if draw_samples(
+      samples,
+      reading,
+      spacing,
+      over,
+      "x",
+      "y",
+      other_limit,
+      max_edge,
+      boundary,
+      holes,
+    ) returns map {
       map.contours.size > limit
     }
   }
@@ -134,15 +160,19 @@ pub data Core { x: F64, y: F64, sand: Percent?, depth: u8 } where depth <= 30
 pub data Joined { x: F64, y: F64, moisture: u8, depth: u8 } where moisture <= 100 and depth <= 30
 pub data IfPresent { x: F64, y: F64, moisture: u8? } where if moisture is some(m) { m <= 100 }
 
-pub fn draw_sand(cores: [Core], spacing: Spacing, over: Span) -> ContourMap fails Problem {
+pub fn draw_sand(cores: [Core], spacing: Spacing, over: Span, max_edge: F64?) -> ContourMap
+    fails Problem {
   claim if succeeds { levels_are_within(result, 0, 100) }
 
-  // A `draw` that refused everything would meet all the other claims.
-  claim if spacing is :at_most(count) and count >= 1 {
+  // A `draw` that refused everything would meet all the other claims. This holds even if every
+  // site is cut off.
+  claim if spacing is :at_most(count)
+      and count >= 1
+      and 0.0 < (max_edge else 1.0) < F64.infinity() {
     if every core in cores { core.x.is_finite() and core.y.is_finite() } { succeeds }
   }
 
-  contours.draw(cores, "sand", spacing, over)
+  contours.draw(cores, "sand", spacing, over, max_edge: max_edge)
 }
 
 pub fn draw_depth(cores: [Core], spacing: Spacing, over: Span) -> ContourMap fails Problem {
@@ -168,18 +198,32 @@ pub type CodedPh = F64 where it == -999.0 or 0.0 <= it <= 14.0
 pub data Logged { x: F64, y: F64, ph: CodedPh? }
 pub data Filed { x: F64, y: F64, ph: F64 } where ph == -999.0 or 0.0 <= ph <= 14.0
 
-pub fn draw_logged(records: [Logged], spacing: Spacing, over: Span, max_levels: Int) -> ContourMap
-    fails Problem {
+pub fn draw_logged(
+  records: [Logged],
+  spacing: Spacing,
+  over: Span,
+  max_levels: Int,
+  max_edge: F64?,
+  boundary: [Point]?,
+  holes: [List<Point>],
+) -> ContourMap fails Problem {
   claim fails
 
-  contours.draw(records, "ph", spacing, over, max_levels: max_levels)
+  contours.draw(records, "ph", spacing, over, "x", "y", max_levels, max_edge, boundary, holes)
 }
 
-pub fn draw_filed(records: [Filed], spacing: Spacing, over: Span, max_levels: Int) -> ContourMap
-    fails Problem {
+pub fn draw_filed(
+  records: [Filed],
+  spacing: Spacing,
+  over: Span,
+  max_levels: Int,
+  max_edge: F64?,
+  boundary: [Point]?,
+  holes: [List<Point>],
+) -> ContourMap fails Problem {
   claim fails
 
-  contours.draw(records, "ph", spacing, over, max_levels: max_levels)
+  contours.draw(records, "ph", spacing, over, "x", "y", max_levels, max_edge, boundary, holes)
 }
 
 spec fn levels_are_within(map: ContourMap, low: F64, high: F64) -> Bool {
