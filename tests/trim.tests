@@ -193,3 +193,21 @@ test "README.md's example trims by max_edge and a pond together" {
   expect map.outline().map(line => from_lowest(line.points))
     == [points([(0, 0), (4, 4), (8, 0), (8, 8), (0, 8)])]
 }
+
+test "a line through a site stops there only if the dropped triangle is on its lower side" {
+  map = contours.draw(grid_with_gap(), "value", :step(10), max_edge: 15)
+  expect levels_of(map) == [10.0, 20.0, 30.0]
+  expect map.contours[0].lines.map(line => line.points.size) == [5]
+  expect map.contours[2].lines.map(line => line.points).sorted_by(line => line[0].y)
+    == [points([(30, 20), (30, 10), (30, 0)]), points([(30, 40), (30, 30), (30, 20)])]
+}
+
+test "a line along a side goes with the lower triangle beside it" {
+  records = [sample(-9, 0, 0), sample(0, -4, 5), sample(0, 4, 5), sample(9, 0, 10)]
+  (lower, higher) = (points([(-1, 0), (-2, 1), (-2, -1)]), points([(1, 0), (2, 1), (2, -1)]))
+  acidity = records.map(record => Acidity { x: record.x, y: record.y, ph: record.value })
+  expect contours.draw(acidity, "ph", :step(5), :declared, holes: [higher]).contours[1].lines.size
+    == 1
+  expect contours.draw(acidity, "ph", :step(5), :declared, holes: [lower]).contours[1].lines
+    .is_empty()
+}
