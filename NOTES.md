@@ -1,7 +1,4 @@
 # Notes
-## Open questions
-1. A line can run exactly along a side, if both of its corners read the level. Should it stay when the lower triangle beside it is dropped and the higher one is kept? For now it goes, just as there's none along the hull when the ground inside is higher. A reading on a level counts as above it, so the line belongs to the lower triangle, and keeping it would break rule 5.
-
 ## Rules that must always hold
 1. Every level lies inside the reading's declared range. Where a `where` may limit the reading in a way that can't be read, levels stay between the readings, or the call is refused.
 2. The levels are strictly increasing.

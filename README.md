@@ -90,6 +90,7 @@ Trimming only takes whole triangles away, and a line stops where it meets one th
 - **Choosing `max_edge`.** Start at two or three times the usual distance between neighboring samples, and look at the outline. Raise it if gaps open in ground that you covered, and lower it if lines still run along the edge. On a square grid it has to be more than the diagonal, which is 1.42 times the spacing. With transects, go by the distance between them.
 - **Leave a margin between a ring and the samples on it.** A triangle is dropped for the least sliver on the wrong side, and GPS scatter, or just rounding on a slanting fence, puts some of those samples there. So move the boundary outward, and a hole's ring inward, by more than the error in your positions.
 - **Rings** may be concave, and run either way round. A point that repeats the one before is ignored, as is a last point that repeats the first. A bad one is refused as `:bad_ring(ring, fault)`. The ring is `:boundary` or `:hole(index)`, counted from 0. The fault is `:not_finite(index)` for one of its points, `:too_few_points` if fewer than three differ, or `:meets_itself(from, to)` for a side on which it crosses, touches or runs back along itself.
+- **A line that runs exactly along a side,** whose two corners read the level, goes or stays with the lower triangle beside it. A reading on a level counts as above it, so the line belongs to that triangle, and keeping the higher one makes no difference.
 - **`cut_off`** has the positions in `sites`, in rising order, of those that had triangles and lost them all. They still count as `used`, but `:measured` levels leave their readings out.
 - **`map.outline()`** gives closed polylines around any map's triangles, with the drawn ground on their left, so they run clockwise around a gap. Pieces that meet only at corners have separate ones. It's worked out on each call.
 
