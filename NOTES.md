@@ -1,4 +1,8 @@
 # Notes
+## Open questions
+1. Should a listed level that the field can't hold, such as 15 for a pH of 0 to 14, be there with no lines? The ticket on lists says that of a level that no reading reaches, but rule 1 and SPEC.md keep every level inside the declared range, and leaving it out would break rule 15. So for now the list is refused.
+2. Should a list be taken on trust if its field has a condition that can't be read, such as `it.abs() <= 90.0`? The ticket says that its levels needn't lie between the readings, but there only the readings show what the field can hold. So for now rule 1 wins, and a level beyond them is refused. That's the one refusal of a list that depends on the records.
+
 ## Rules that must always hold
 1. Every level lies inside the reading's declared range. Where a `where` may limit the reading in a way that can't be read, levels stay between the readings, or the call is refused.
 2. The levels are strictly increasing.
@@ -8,16 +12,19 @@
 6. No line is left out or broken: each one closes on itself, or starts and ends on the outline. Trimming neither loses nor moves a line on the ground that it keeps.
 7. The sites are the places of the records that were used, with the readings that were taken there.
 8. A map that's drawn with a step never has more levels than `max_levels`, and a step is only refused for too many levels when it has them. That refusal's time and memory don't grow with their number.
-9. A reading is never drawn, over either span, if a condition on it can't be read and has the word `or`.
+9. A reading is never drawn, with any spacing or span, if a condition on it can't be read and has the word `or`.
 10. A triangle is dropped exactly when it has a side longer than `max_edge`, any area outside the boundary or any area in a hole, judged exactly on the floats. No line is drawn across one that's dropped.
 11. Trimming only takes whole triangles away, and never changes `sites`, `used` or `skipped`. If it drops none, it changes nothing.
-12. A site is cut off exactly when it had a triangle and has none left. With `:measured`, levels lie strictly between the readings of the sites that aren't.
+12. A site is cut off exactly when it had a triangle and has none left. With `:measured`, the levels of a count or a step lie strictly between the readings of the sites that aren't.
 13. The outline has each side with a triangle on one side only, once, and nothing else. Each of its polylines is closed, has the ground on its left, keeps to one piece of ground and passes through no place twice.
 14. A bad `max_edge` or ring is refused, whatever the records are.
+15. A map that's drawn from a list has just the listed levels, each once, whatever `over` and `max_levels` are.
+16. A level has the same lines, whichever spacing gave it.
+17. A list that's empty, or has a number that isn't finite or is outside the declared range, is refused, whatever the records are. The message gives each number that's at fault.
 
 ## Other rules
-- A `claim` below a record isn't part of its declared range, so `:declared` can give levels beyond one. Stet only shows a library the claims of a type that some format reads, such as one that `is Json`, and those count as conditions that can't be read, so one with an `or` refuses both spans.
-- Levels cover the readings by default, and the whole declared range on request.
+- A `claim` below a record isn't part of its declared range, so `:declared` or a list can give levels beyond one. Stet only shows a library the claims of a type that some format reads, such as one that `is Json`, and those count as conditions that can't be read, so one with an `or` refuses both spans.
+- The levels of a count or a step cover the readings by default, and the whole declared range on request.
 - A number of levels is the most that the caller wants.
 - A reading on a level counts as above it, so a line can pass through its point.
 - Records at one place are all used, and it gets their mean.
@@ -37,5 +44,6 @@
 - Only a record's own fields can be named, and not those of a record inside it.
 - A refined record, such as `Sample where it.ph <= 7.0`, has to be passed as `draw<Sample>`, and its extra condition isn't seen.
 - A bad `max_edge` is refused first, then the boundary, then the holes in order, and all before any other problem.
+- A bad list is refused after a bad name for the reading, and before any problem with the coordinates' names, the records or a condition that can't be read.
 - A ring with several faults is refused for the first of these: a coordinate that isn't finite, too few different points, and meeting itself. Crossing, touching and running back are one fault, which names a side where it happens.
 - A line that passes through a site on its level stops there if it meets a dropped triangle on its lower side, even at just that corner. So two open lines may meet at a site, or one may end where it began.
