@@ -6,7 +6,7 @@ pub module
 
 import ./src/delaunay
 import ./src/fields { Declaration, number_in }
-import ./src/levels { choose }
+import ./src/levels { check_list, choose }
 import ./src/mesh { Mesh }
 import ./src/outline
 import ./src/point
@@ -32,7 +32,7 @@ pub type Triangle = delaunay.Triangle
 
 // What the levels cover. `measured` is the part of the declared range that's strictly between the
 // lowest reading and the highest, of the sites that aren't cut off. `declared` is all of it, so
-// that every survey gets the same levels.
+// that every survey gets the same levels. A list of levels takes no notice of it.
 pub type Span = measured | declared
 
 pub data ContourMap {
@@ -95,7 +95,7 @@ pub fn draw<R: record of Field>(
 
   // This keeps the levels between the type's limits even if neither could be read. A level can
   // still fall in a gap that the type leaves between them, if that's written without an `or`.
-  claim if succeeds and over is :measured {
+  claim if succeeds and over is :measured and spacing is not :levels(_) {
     every contour in result.contours {
       trim.is_between_remaining(contour.level, result.sites, result.cut_off)
     }
@@ -129,6 +129,7 @@ pub fn draw<R: record of Field>(
 
   limits = Trim.of(max_edge, boundary, holes)
   readings = fields.column(records, reading)
+  if spacing is :levels(listed) { check_list(listed, readings.declaration.range) }
   xs = fields.column(records, x).values
   ys = fields.column(records, y).values
   rows = List.filled_by(records.size, i => Row { x: xs[i], y: ys[i], reading: readings.values[i] })
@@ -151,22 +152,24 @@ fn map_of(
   }
 
   claim if succeeds { identical(result.sites, old found.sites) }
-  claim if succeeds and over is :measured {
+  claim if succeeds and over is :measured and spacing is not :levels(_) {
     every contour in result.contours {
       trim.is_between_remaining(contour.level, result.sites, result.cut_off)
     }
   }
 
+  span = if spacing is :levels(_) { Span.declared } else { over }
+
   // Only trimming makes the levels depend on the triangles. Without it they're chosen first, so
   // that a refusal needn't wait for those.
   (chosen, ground, cut_off) = if limits.is_empty() {
-    covered = range_to_cover(found.sites, declaration, over)
+    covered = range_to_cover(found.sites, declaration, span)
     (choose(covered, spacing, max_levels), Mesh.of(take found.sites), List<Size>())
   } else {
     whole = Mesh.of(take found.sites)
     kept = limits.kept_triangles(whole)
     lost = trim.cut_off_sites(whole, kept)
-    covered = range_to_cover(trim.remaining_sites(whole.sites, lost), declaration, over)
+    covered = range_to_cover(trim.remaining_sites(whole.sites, lost), declaration, span)
     (choose(covered, spacing, max_levels), Mesh { sites: whole.sites, triangles: kept }, lost)
   }
 

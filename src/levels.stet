@@ -1,10 +1,10 @@
-// Chooses round levels inside a range.
+// Chooses levels inside a range.
 import ./problem { Problem }
 import ./range { Range }
 
-// The levels are always the multiples of a step. With `at_most`, that's the finest round step that
-// gives no more than so many levels.
-pub type Spacing = at_most(Int) | step(F64)
+// The levels are the multiples of a step, or the caller's own list in any order. With `at_most`,
+// the step is the finest round one that gives no more than so many levels.
+pub type Spacing = at_most(Int) | step(F64) | levels(List<F64>)
 
 // In tenths. A round step is one of these times a power of ten.
 const round_steps = [10, 20, 25, 50]
@@ -16,8 +16,19 @@ pub spec fn is_increasing(levels: [F64]) -> Bool {
   every i in 1..levels.size { levels[i - 1] < levels[i] }
 }
 
-// `max_levels` only limits a step, since a count is its own limit.
+// Refuses a list of levels that no survey could be drawn with.
+pub fn check_list(listed: [F64], declared: Range) fails Problem {
+  if listed.is_empty() { fail :no_levels }
+  faulty = listed.filter(level => not (level.is_finite() and declared.has(level)))
+  if not faulty.is_empty() { fail :bad_levels(faulty) }
+}
+
+// `max_levels` only limits a step, since a count or a list is its own limit.
 pub fn choose(range: Range, spacing: Spacing, max_levels: Int) -> List<F64> fails Problem {
+  proved require if spacing is :levels(listed) {
+    every level in listed { level.is_finite() and range.has(level) }
+  }
+
   claim if succeeds {
     is_increasing(result) and every level in result { range.has(level) }
   }
@@ -26,23 +37,37 @@ pub fn choose(range: Range, spacing: Spacing, max_levels: Int) -> List<F64> fail
   claim if succeeds and spacing is :step(_) { result.size <= max_levels }
   claim if spacing is :at_most(count) { succeeds == (count >= 1 and range.is_bounded()) }
 
-  low = range.low?.value else fail :unbounded_range
-  high = range.high?.value else fail :unbounded_range
-  if not low.is_finite() or not high.is_finite() { fail :unbounded_range }
-
   match spacing {
     :at_most(count) => {
+      (low, high) = finite_ends(range)
       if count < 1 { fail :bad_count(count) }
       round_levels(range, low, high, count)
     }
     :step(step) => {
+      (low, high) = finite_ends(range)
       if not step.is_finite() or step <= 0.0 { fail :bad_step(step) }
       found = Multiples.within(range, low, high, step) else fail :step_too_fine(step)
       if max_levels < 1 { fail :bad_count(max_levels) }
       if found.count() > max_levels { fail :too_many_levels(step, max_levels, low, high) }
       found.levels() else fail :step_too_fine(step)
     }
+    :levels(listed) => distinct_in_order(listed)
   }
+}
+
+fn finite_ends(range: Range) -> (F64, F64) fails Problem {
+  low = range.low?.value else fail :unbounded_range
+  high = range.high?.value else fail :unbounded_range
+  if not low.is_finite() or not high.is_finite() { fail :unbounded_range }
+  (low, high)
+}
+
+fn distinct_in_order(listed: [F64]) -> List<F64> {
+  // -0 equals 0, so this turns it into 0.
+  var levels = listed.map(level => if level == 0.0 { 0.0 } else { level })
+  levels.sort()
+  levels.dedup()
+  levels
 }
 
 fn round_levels(range: Range, low: F64, high: F64, count: Int) -> List<F64> {

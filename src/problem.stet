@@ -14,6 +14,9 @@ pub type Problem =
   | too_many_levels(step: F64, max_levels: Int, low: F64, high: F64)
   | bad_max_edge(F64)
   | bad_ring(RingName, RingFault)
+  | no_levels
+  // Holds each listed number that isn't finite, or is outside the declared range.
+  | bad_levels(List<F64>)
 
 // Holes are counted from 0.
 pub type RingName = boundary | hole(Size)
@@ -40,6 +43,9 @@ Problem is Shown {
       :bad_max_edge(length) => "max_edge has to be finite and above 0, but it's {length}"
       :bad_ring(:boundary, fault) => "the boundary {describe(fault)}"
       :bad_ring(:hole(index), fault) => "hole {index} {describe(fault)}"
+      :no_levels => "the list of levels is empty"
+      :bad_levels(levels) =>
+        "levels have to be finite and in the reading's declared range, which rules out {levels}"
     }
   }
 }

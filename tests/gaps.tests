@@ -25,7 +25,7 @@ type Rain = Tenths where it == -999 or it >= 0
 type Split = u8 where it <= 100 and (it < 5 or it > 10)
 
 fn is_refused<R: record of Field>(records: [R], condition: Str) -> Bool {
-  [Spacing.at_most(10), :step(1)].all(spacing => Span.all.all(over => {
+  [Spacing.at_most(10), :step(1), :levels([6])].all(spacing => Span.all.all(over => {
     _ = contours.draw(records, "ph", spacing, over) catch problem {
       return problem is :unclear_range(named) and named == condition
     }
