@@ -158,18 +158,18 @@ fn map_of(
     }
   }
 
-  span = if spacing is :levels(_) { Span.declared } else { over }
+  if spacing is :levels(listed) { check_other_condition(listed, found.sites, declaration) }
 
   // Only trimming makes the levels depend on the triangles. Without it they're chosen first, so
   // that a refusal needn't wait for those.
   (chosen, ground, cut_off) = if limits.is_empty() {
-    covered = range_to_cover(found.sites, declaration, span)
+    covered = range_to_cover(found.sites, declaration, spacing, over)
     (choose(covered, spacing, max_levels), Mesh.of(take found.sites), List<Size>())
   } else {
     whole = Mesh.of(take found.sites)
     kept = limits.kept_triangles(whole)
     lost = trim.cut_off_sites(whole, kept)
-    covered = range_to_cover(trim.remaining_sites(whole.sites, lost), declaration, span)
+    covered = range_to_cover(trim.remaining_sites(whole.sites, lost), declaration, spacing, over)
     (choose(covered, spacing, max_levels), Mesh { sites: whole.sites, triangles: kept }, lost)
   }
 
@@ -184,7 +184,24 @@ fn map_of(
   }
 }
 
-fn range_to_cover(sites: [Site], declaration: Declaration, over: Span) -> Range fails Problem {
+// If a condition can't be read, only the readings show which numbers it allows. A site that's cut
+// off shows that as well as any other.
+fn check_other_condition(listed: [F64], sites: [Site], declaration: Declaration) fails Problem {
+  condition = declaration.other_condition else return
+  if declaration.may_have_gap() { fail :unclear_range(condition) }
+
+  readings = sites.map(site => site.reading)
+  (some(lowest), some(highest)) =
+    (readings.min(), readings.max()) else fail :unclear_levels(listed, condition)
+
+  beyond = listed.filter(level => not (lowest <= level <= highest))
+  if not beyond.is_empty() { fail :unclear_levels(beyond, condition) }
+}
+
+fn range_to_cover(sites: [Site], declaration: Declaration, spacing: Spacing, over: Span) -> Range
+    fails Problem {
+  if spacing is :levels(_) { return declaration.range }
+
   // Levels that only kept to the bounds might be numbers that this condition rules out. So might
   // levels between the readings, if it leaves a gap.
   if declaration.other_condition is some(condition) {

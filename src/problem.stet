@@ -17,6 +17,8 @@ pub type Problem =
   | no_levels
   // Holds each listed number that isn't finite, or is outside the declared range.
   | bad_levels(List<F64>)
+  // These listed numbers are beyond the readings, and a condition that can't be read may bar them.
+  | unclear_levels(levels: List<F64>, condition: Text)
 
 // Holes are counted from 0.
 pub type RingName = boundary | hole(Size)
@@ -46,6 +48,8 @@ Problem is Shown {
       :no_levels => "the list of levels is empty"
       :bad_levels(levels) =>
         "levels have to be finite and in the reading's declared range, which rules out {levels}"
+      :unclear_levels(levels, condition) =>
+        "the condition {condition} may rule out the levels beyond the readings: {levels}"
     }
   }
 }

@@ -1,5 +1,5 @@
 // Maps that are drawn from the caller's own list of levels.
-import contours { Contour, ContourMap, Point, Problem, Span }
+import contours { Contour, ContourMap, Point, Problem, Spacing, Span }
 import ./hill { Sample, from_lowest, hill, levels_of, points, sample }
 
 fn closed_line(contour: Contour) -> List<Point> {
@@ -130,4 +130,24 @@ test "a closed end of the range can be listed, and an open one can't" {
 test "an integer type limits a list by its range, and allows fractions" {
   problem = Problem.bad_levels([255.5])
   expect contours.draw(List<Station<u8>>(), "value", :levels([255, 0.5, 255.5])) fails problem
+}
+
+type Tilt = F64 where it.abs() <= 90.0
+
+test "with a condition that can't be read, levels from the lowest reading to the highest are drawn" {
+  (spacing, over) = (Spacing.levels([30, 0, -20]), each(Span.all))
+  expect contours.draw(square<Tilt>([-20, 30, 5, 5]), "value", spacing, over)
+    == contours.draw(square<F64>([-20, 30, 5, 5]), "value", spacing)
+
+  bare = contours.draw(square<Tilt>([-20, 30, 5, 5]), "value", spacing, over, max_edge: 1)
+  expect levels_of(bare) == [-20.0, 0.0, 30.0] and bare.cut_off.size == 4
+}
+
+test "with a condition that can't be read, a level beyond the readings is refused" {
+  (records, over) = (square<Tilt>([-20, 30, 5, 5]), each(Span.all))
+  problem = Problem.unclear_levels([100, -21], "it.abs() <= 90.0")
+  expect contours.draw(records, "value", :levels([100, 0, -21]), over) fails problem
+  expect contours.draw(records[..0], "value", :levels([100, -21]), over) fails problem
+  expect "{problem}"
+    == "the condition it.abs() <= 90.0 may rule out the levels beyond the readings: [100, -21]"
 }
