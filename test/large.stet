@@ -1,6 +1,6 @@
 // Contours large surveys in the layouts that are hardest to triangulate. Pass a number of points to
 // try another size.
-import contours { ContourMap }
+import contours { Contour, ContourMap }
 import math { tau }
 import random
 
@@ -44,6 +44,16 @@ fn is_right(map: ContourMap, size: Int) -> Bool {
     })
 }
 
+// Lists the map's levels backward, and as many more as there are samples, below all the readings.
+fn is_same_from_list(samples: [Sample], map: ContourMap) -> Bool {
+  unreached = List.filled_by(samples.size, i => F64(i) / F64(samples.size))
+  listed = (unreached + map.contours.map(contour => contour.level)).reversed()
+  start = Clock.monotonic()
+  found = contours.draw(samples, "ph", :levels(listed)).contours
+  Console.print("a list of {listed.size} levels in {Clock.monotonic() - start}")
+  found == unreached.map(level => Contour { level, lines: [] }) + map.contours
+}
+
 fn main() -> u8 {
   size = match Env.args() {
     [text] => text.to_int() else panic("the argument is a number of points")
@@ -57,6 +67,11 @@ fn main() -> u8 {
     Console.print("{layout}: {map.triangles.size} triangles in {Clock.monotonic() - start}")
     if not is_right(map, size) {
       Log.line("the lines for {layout} are wrong")
+      return 1
+    }
+
+    if layout is :scattered and not is_same_from_list(samples, map) {
+      Log.line("the lines for a list of levels are wrong")
       return 1
     }
   }

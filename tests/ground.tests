@@ -1,7 +1,7 @@
 // Compares trimmed maps with a plain model, which clips each ring to each triangle and measures the
 // area that's left. The model shares no code with the package. Coordinates are small whole numbers,
 // so rings often pass through sites and along sides, and no true area is too small to see.
-import contours { ContourMap, Point, Site, Span, Triangle }
+import contours { ContourMap, Point, Site, Spacing, Span, Triangle }
 import random
 import ./hill { levels_of }
 import ./lines { expect_every_piece_once, expect_unbroken, turn }
@@ -52,11 +52,11 @@ fn Limits.kept_triangles(self, whole: ContourMap) -> List<Triangle> {
   })
 }
 
-fn Limits.draw(self, stations: [Station], over: Span) -> ContourMap {
+fn Limits.draw(self, stations: [Station], over: Span, spacing: Spacing = :step(2.5)) -> ContourMap {
   contours.draw(
     stations,
     "height",
-    :step(2.5),
+    spacing,
     over,
     max_edge: @max_edge,
     boundary: @boundary,
@@ -148,6 +148,29 @@ test "a trimmed map has just the ground, levels and lines that the model gives" 
   }
 
   expect limits.draw(stations.reversed(), over).outline() == map.outline()
+}
+
+// The levels are in quarters, so some are a step's, some pass through sites and some are repeated.
+test "a list gives just its levels, with the lines of the model and of any other spacing" (
+  seed: Int,
+  size: Few,
+  over: Span,
+) {
+  var rng = random.new(seed)
+  (stations, limits) = (some_stations(edit rng, size), some_limits(edit rng))
+  listed = List.filled_by(1 + rng.below(12), _ => F64(rng.below(161)) / 4.0)
+  map = limits.draw(stations, over, :levels(listed))
+  expect levels_of(map) == List.filled_by(161, i => F64(i) / 4.0).filter(level => listed.has(level))
+
+  border = border_of(map)
+  for contour in map.contours {
+    expect_every_piece_once(map, contour.level, contour.lines)
+    expect_unbroken(border, contour.level, contour.lines)
+  }
+
+  stepped = limits.draw(stations, :declared, :step(0.25))
+  shared_levels = stepped.contours.filter(contour => listed.has(contour.level))
+  expect map == ContourMap { ..stepped, contours: shared_levels }
 }
 
 fn scaled(point: Point, offset: F64, power: Int) -> Point {

@@ -151,3 +151,30 @@ test "with a condition that can't be read, a level beyond the readings is refuse
   expect "{problem}"
     == "the condition it.abs() <= 90.0 may rule out the levels beyond the readings: [100, -21]"
 }
+
+test "any finite numbers come back once each, with finite lines" (
+  records: [(i8, i8, F64); 5],
+  listed: List<F64>,
+  over: Span,
+  max_levels: Int,
+) {
+  samples = records.map(((x, y, value)) => sample(F64(x), F64(y), value))
+  map = contours.draw(samples, "value", :levels(listed), over, max_levels: max_levels) catch e {
+    if listed.is_empty() {
+      expect e is :no_levels
+    } else if listed.all(level => level.is_finite()) {
+      expect e is :infinite_number(index) and samples[index].value.abs() == F64.infinity()
+    } else {
+      expect e is :bad_levels(named) and named.size == listed.count(level => not level.is_finite())
+    }
+
+    return
+  }
+
+  expect not listed.is_empty() and map.contours.all(contour => listed.has(contour.level))
+  expect listed.all(level => map.contours.count(contour => contour.level == level) == 1)
+  for contour in map.contours {
+    expect contour.level.is_finite()
+    expect contour.lines.all(line => line.points.all(at => at.x.is_finite() and at.y.is_finite()))
+  }
+}
