@@ -123,6 +123,19 @@ pub fn draw<R: record of Field>(
 
   claim if succeeds and spacing is :at_most(count) { result.contours.size <= count }
   claim if succeeds and spacing is :step(_) { result.contours.size <= max_levels }
+  claim if succeeds and spacing is :levels(listed) { has_just_levels(result, listed) }
+  claim if succeeds and spacing is :levels(listed) {
+    listed.size > 0 and every level in listed { level.is_finite() }
+  }
+
+  // If a condition can't be read, this is what keeps a list between the type's limits.
+  claim if succeeds
+      and spacing is :levels(_)
+      and fields.column(records, reading) returns column
+      and column.declaration.other_condition is not none {
+    every contour in result.contours { is_within_readings(contour.level, result.sites) }
+  }
+
   claim if max_edge is some(length) and not (0.0 < length < F64.infinity()) {
     fails :bad_max_edge(_)
   }
@@ -146,12 +159,21 @@ fn map_of(
   limits: Trim,
 ) -> ContourMap {
   proved require every site in found.sites { site.reading.is_finite() }
+  proved require if spacing is :levels(listed) {
+    every level in listed { level.is_finite() and declaration.range.has(level) }
+  }
 
   claim if succeeds {
     result.used == old found.used and result.skipped == old found.skipped
   }
 
   claim if succeeds { identical(result.sites, old found.sites) }
+  claim if declaration.may_have_gap() { fails }
+  claim if succeeds and spacing is :levels(_) and declaration.other_condition is not none {
+    every contour in result.contours { is_within_readings(contour.level, result.sites) }
+  }
+
+  claim if succeeds and spacing is :levels(listed) { has_just_levels(result, listed) }
   claim if succeeds and over is :measured and spacing is not :levels(_) {
     every contour in result.contours {
       trim.is_between_remaining(contour.level, result.sites, result.cut_off)
@@ -187,6 +209,10 @@ fn map_of(
 // If a condition can't be read, only the readings show which numbers it allows. A site that's cut
 // off shows that as well as any other.
 fn check_other_condition(listed: [F64], sites: [Site], declaration: Declaration) fails Problem {
+  claim if succeeds and declaration.other_condition is not none {
+    every level in listed { is_within_readings(level, sites) }
+  }
+
   condition = declaration.other_condition else return
   if declaration.may_have_gap() { fail :unclear_range(condition) }
 
@@ -212,4 +238,18 @@ fn range_to_cover(sites: [Site], declaration: Declaration, spacing: Spacing, ove
     :measured => declaration.range.intersection(survey.measured_range(sites))
     :declared => declaration.range
   }
+}
+
+// Whether the map has each listed level and no other, with 0 in place of -0.
+spec fn has_just_levels(map: ContourMap, listed: [F64]) -> Bool {
+  (every contour in map.contours {
+    listed.has(contour.level) and not identical(contour.level, -0.0)
+  })
+    and every level in listed {
+      any contour in map.contours { contour.level == level }
+    }
+}
+
+spec fn is_within_readings(level: F64, sites: [Site]) -> Bool {
+  (any site in sites { site.reading <= level }) and any site in sites { level <= site.reading }
 }

@@ -1,6 +1,7 @@
 // This file is only here for the proofs. The claims of a generic function are proved for the types
 // that it's called with, so this calls `draw` with a record that has each kind of field.
 import ./contours { ContourMap, Point, Problem, Site, Spacing, Span, Triangle }
+import ./src/fields { number_in }
 import ./src/point { is_farther_than }
 import ./src/trim { are_cut_off }
 
@@ -142,7 +143,12 @@ pub fn draw_ph(samples: [Sample], spacing: Spacing, over: Span) -> ContourMap fa
     }
   }
 
-  claim if succeeds and over is :measured { levels_are_within(result, 0, 14) }
+  claim if succeeds and over is :measured and spacing is not :levels(_) {
+    levels_are_within(result, 0, 14)
+  }
+
+  // Otherwise this rests on reading a float bound from its source, which the prover can't follow.
+  tested claim if succeeds { levels_are_within(result, 0, 14) }
 
   contours.draw(samples, "ph", spacing, over)
 }
@@ -172,6 +178,12 @@ pub fn draw_sand(cores: [Core], spacing: Spacing, over: Span, max_edge: F64?) ->
     if every core in cores { core.x.is_finite() and core.y.is_finite() } { succeeds }
   }
 
+  claim if spacing is :levels(listed) and 0.0 < (max_edge else 1.0) < F64.infinity() {
+    if every core in cores { core.x.is_finite() and core.y.is_finite() } {
+      succeeds == (listed.size > 0 and every level in listed { 0.0 <= level <= 100.0 })
+    }
+  }
+
   contours.draw(cores, "sand", spacing, over, max_edge: max_edge)
 }
 
@@ -184,13 +196,27 @@ pub fn draw_depth(cores: [Core], spacing: Spacing, over: Span) -> ContourMap fai
 pub fn draw_joined(cores: [Joined], spacing: Spacing) -> ContourMap fails Problem {
   claim if succeeds { levels_are_within(result, 0, 100) }
 
-  contours.draw(cores, "moisture", spacing, :declared)
+  map = contours.draw(cores, "moisture", spacing, :declared)
+  prove spacing is :levels(_)
+  prove every core in cores {
+    if number_in(core, "moisture") is some(number) { 0.0 <= number <= 100.0 }
+  }
+
+  prove every site in map.sites { 0.0 <= site.reading <= 100.0 }
+  map
 }
 
 pub fn draw_if_present(cores: [IfPresent], spacing: Spacing) -> ContourMap fails Problem {
   claim if succeeds { levels_are_within(result, 0, 100) }
 
-  contours.draw(cores, "moisture", spacing, :declared)
+  map = contours.draw(cores, "moisture", spacing, :declared)
+  prove spacing is :levels(_)
+  prove every core in cores {
+    if number_in(core, "moisture") is some(number) { 0.0 <= number <= 100.0 }
+  }
+
+  prove every site in map.sites { 0.0 <= site.reading <= 100.0 }
+  map
 }
 
 // These allow a code as well as a pH, and nothing between the two.

@@ -16,8 +16,16 @@ pub spec fn is_increasing(levels: [F64]) -> Bool {
   every i in 1..levels.size { levels[i - 1] < levels[i] }
 }
 
+spec fn are_same_numbers(levels: [F64], listed: [F64]) -> Bool {
+  (every level in levels { listed.has(level) and not identical(level, -0.0) })
+    and every level in listed { levels.has(level) }
+}
+
 // Refuses a list of levels that no survey could be drawn with.
 pub fn check_list(listed: [F64], declared: Range) fails Problem {
+  claim succeeds
+    == (listed.size > 0 and every level in listed { level.is_finite() and declared.has(level) })
+
   if listed.is_empty() { fail :no_levels }
   faulty = listed.filter(level => not (level.is_finite() and declared.has(level)))
   if not faulty.is_empty() { fail :bad_levels(faulty) }
@@ -36,6 +44,7 @@ pub fn choose(range: Range, spacing: Spacing, max_levels: Int) -> List<F64> fail
   claim if succeeds and spacing is :at_most(count) { result.size <= count }
   claim if succeeds and spacing is :step(_) { result.size <= max_levels }
   claim if spacing is :at_most(count) { succeeds == (count >= 1 and range.is_bounded()) }
+  claim if spacing is :levels(listed) { succeeds and are_same_numbers(result, listed) }
 
   match spacing {
     :at_most(count) => {
@@ -63,6 +72,10 @@ fn finite_ends(range: Range) -> (F64, F64) fails Problem {
 }
 
 fn distinct_in_order(listed: [F64]) -> List<F64> {
+  proved require every level in listed { level.is_finite() }
+
+  claim is_increasing(result) and are_same_numbers(result, listed)
+
   // -0 equals 0, so this turns it into 0.
   var levels = listed.map(level => if level == 0.0 { 0.0 } else { level })
   levels.sort()
