@@ -121,6 +121,12 @@ pub fn draw<R: record of Field>(
     }
   }
 
+  claim if succeeds {
+    every contour in result.contours {
+      Mesh { sites: result.sites, triangles: result.triangles }.is_traced_alone(contour)
+    }
+  }
+
   claim if succeeds and spacing is :at_most(count) { result.contours.size <= count }
   claim if succeeds and spacing is :step(_) { result.contours.size <= max_levels }
   claim if succeeds and spacing is :levels(listed) { has_just_levels(result, listed) }
@@ -168,6 +174,12 @@ fn map_of(
   }
 
   claim if succeeds { identical(result.sites, old found.sites) }
+  claim if succeeds {
+    every contour in result.contours {
+      Mesh { sites: result.sites, triangles: result.triangles }.is_traced_alone(contour)
+    }
+  }
+
   claim if declaration.may_have_gap() { fails }
   claim if succeeds and spacing is :levels(_) and declaration.other_condition is not none {
     every contour in result.contours { is_within_readings(contour.level, result.sites) }

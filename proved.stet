@@ -113,6 +113,29 @@ pub proof fn trimming_only_drops_triangles(
   }
 }
 
+// A level has the same lines, whichever spacing and span gave it.
+pub proof fn spacing_leaves_lines_alone(
+  samples: [Sample],
+  spacing: Spacing,
+  over: Span,
+  other_spacing: Spacing,
+  other_over: Span,
+  max_edge: F64?,
+  boundary: [Point]?,
+  holes: [List<Point>],
+) {
+  claim if draw_trimmed(samples, spacing, over, max_edge, boundary, holes) returns map
+      and draw_trimmed(
+        samples, other_spacing, other_over, max_edge, boundary, holes,
+      ) returns other {
+    every contour in map.contours {
+      every same in other.contours {
+        if identical(contour.level, same.level) { identical(contour.lines, same.lines) }
+      }
+    }
+  }
+}
+
 spec fn has_long_side(triangle: Triangle, sites: [Site], length: F64) -> Bool {
   any i in 0..3 {
     sites.get(triangle[i]) is some(from)

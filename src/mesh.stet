@@ -30,6 +30,7 @@ pub fn Mesh.contours(self, levels: [F64]) -> List<Contour> {
   claim every i, contour in result { identical(contour.level, levels[i]) }
   claim every contour in result { @has_lines(contour.lines, contour.level) }
   claim every contour in result { @are_all_lines(contour.lines, contour.level) }
+  claim every contour in result { @is_traced_alone(contour) }
 
   crossed = @crossed_triangles(levels)
   var contours = List<Contour>()
@@ -46,6 +47,7 @@ fn Mesh.crossed_triangles(self, levels: [F64]) -> List<List<Size>> {
 
   claim result.size == levels.size
   claim every i, level in levels { @lists_crossed(result[i], level, @triangles.size) }
+  claim every i, level in levels { result[i] == @cut_triangles(level, @triangles.size) }
 
   prove every j in 0..levels.size {
     every i in 0..j { levels[i] < levels[j] }
@@ -54,6 +56,7 @@ fn Mesh.crossed_triangles(self, levels: [F64]) -> List<List<Size>> {
   var crossed = List.filled(levels.size, List<Size>())
   for index, triangle in @triangles {
     invariant every i, level in levels { @lists_crossed(crossed[i], level, index) }
+    invariant every i, level in levels { crossed[i] == @cut_triangles(level, index) }
 
     a = @sites[triangle[0]].reading
     b = @sites[triangle[1]].reading
@@ -157,6 +160,13 @@ fn Mesh.vertex(self, edge: Edge, level: F64) -> Point {
 }
 
 // The rest is for the claims.
+
+// Whether the contour's lines come from the mesh and its own level, and from no other level.
+pub spec fn Mesh.is_traced_alone(self, contour: Contour) -> Bool {
+  crossed = @cut_triangles(contour.level, @triangles.size)
+  @lists_crossed(crossed, contour.level, @triangles.size)
+    and identical(contour.lines, @lines(crossed, contour.level))
+}
 
 pub spec fn Mesh.has_lines(self, lines: [Polyline], level: F64) -> Bool {
   every line in lines {

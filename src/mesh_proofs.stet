@@ -8,6 +8,15 @@ spec fn Mesh.lists_crossed(self, crossed: [Size], level: F64, count: Int) -> Boo
   }
 }
 
+// The positions of those among the first `count` triangles that the level cuts, in rising order.
+spec fn Mesh.cut_triangles(self, level: F64, count: Int) -> [Size] {
+  claim result.size <= max(count, 0)
+
+  if count <= 0 or count > @triangles.size { return [] }
+  earlier = @cut_triangles(level, count - 1)
+  if @is_cut(@triangles[count - 1], level) { earlier + [count - 1] } else { earlier }
+}
+
 spec fn Mesh.are_exits(self, exits: Map<Edge, Edge>, level: F64) -> Bool {
   (every entry, exit in exits { @is_passage(entry, exit, level) })
     and every triangle in @triangles {
