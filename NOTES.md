@@ -39,7 +39,7 @@
 - A step is refused if the range reaches more than 10^15 steps from zero, or the step is below the smallest normal float. Those refusals, and those of a bad step or an unbounded range, come before any about `max_levels`, even one below 1.
 - The limits of Int and i128, and the upper limit of u64, aren't part of a declared range.
 - A bound with more digits than a float keeps becomes an open end, at the nearest float.
-- If several conditions can't be read, both spans name the last that has an `or`. If none has, `:declared` names the last.
+- If several conditions can't be read, a refusal names the last that has an `or`. If none has, it names the last.
 - The word `or` and a field's name are looked for in a condition's text, so they count inside a string too, but not in a comment or the condition's message.
 - Only a record's own fields can be named, and not those of a record inside it.
 - A refined record, such as `Sample where it.ph <= 7.0`, has to be passed as `draw<Sample>`, and its extra condition isn't seen.

@@ -1,5 +1,5 @@
 # contours
-A Stet package that draws contour lines for any numeric field of records that were sampled at scattered points. You name the reading. It skips and counts the records that lack it, triangulates the rest, chooses round levels inside the range that your type declares, and returns each level's lines as polylines.
+A Stet package that draws contour lines for any numeric field of records that were sampled at scattered points. You name the reading. It skips and counts the records that lack it, triangulates the rest, chooses round levels inside the range that your type declares, or takes your own, and returns each level's lines as polylines.
 
 Add it to your program with `stet add PATH/TO/THIS/FOLDER survey/contours`.
 
@@ -42,10 +42,10 @@ demo/main.stet reads a soil survey from CSV and prints a picture of it:
 
 | Argument | Default | Meaning |
 |-|-|-|
-| `spacing` | `:at_most(10)` | `:at_most(n)` uses the finest step of 1, 2, 2.5 or 5 times a power of ten that gives no more than n levels. `:step(s)` uses every multiple of s. |
-| `over` | `:measured` | `:measured` keeps the levels strictly between the lowest and highest readings of the sites that aren't cut off. `:declared` spreads them over the whole declared range, so that different surveys share their levels. |
+| `spacing` | `:at_most(10)` | `:at_most(n)` uses the finest step of 1, 2, 2.5 or 5 times a power of ten that gives no more than n levels. `:step(s)` uses every multiple of s. `:levels(list)` uses just the numbers that you list, as shown below. |
+| `over` | `:measured` | `:measured` keeps the levels strictly between the lowest and highest readings of the sites that aren't cut off. `:declared` spreads them over the whole declared range, so that different surveys share their levels. A list takes no notice of it. |
 | `x`, `y` | `"x"`, `"y"` | The fields that hold the coordinates, which should be on a plane and in one unit. |
-| `max_levels` | `10_000` | The most levels that a `:step` may give, which has to be at least 1. More are refused as `:too_many_levels(step, max_levels, low, high)`, where the last two are the ends of the range to be covered, so a stray reading shows up as one of them. `:at_most` takes no notice of it. |
+| `max_levels` | `10_000` | The most levels that a `:step` may give, which has to be at least 1. More are refused as `:too_many_levels(step, max_levels, low, high)`, where the last two are the ends of the range to be covered, so a stray reading shows up as one of them. `:at_most` and a list take no notice of it. |
 | `max_edge` | `none` | Drops each triangle that has a longer side. It has to be finite and above 0, or it's refused as `:bad_max_edge(length)`. |
 | `boundary` | `none` | A ring of `Point`s. Drops each triangle that has any area outside it. |
 | `holes` | `[]` | A list of rings. Drops each triangle that shares any area with one. They may overlap, and reach beyond the boundary. |
@@ -55,9 +55,40 @@ The result has `contours` (each a `level` and its `lines`), `used`, `skipped`, t
 - **Fields.** A reading or a coordinate can be a float, an integer or a Decimal, refined, distinct or optional. The record's other fields can be anything. A `data` record needs nothing more. One that's declared with `type` has private fields, so it has to say `Sample is contours.Field { may read }`.
 - **Absence.** A record is skipped if its reading or a coordinate is none or NaN. Otherwise an infinite one is refused. A code such as -999 counts as a reading, so change it to none first, as shown below.
 - **The declared range** is made of the plain bounds, such as `0.0 <= it <= 14.0`, on the field's type and on that field in the record's own `where`, and the limits of an integer type such as u8. Other conditions, such as `it.abs() <= 90.0`, aren't part of it. `:declared` is refused if the field's type has one of those, if one in the record's `where` names the field, or if the range lacks an end. So write `where moisture <= 100, depth <= 30` with a comma and not `and`, and put an optional field's bounds on the type inside it. A `claim` below a record usually can't be seen at all, so put a limit in a `where`.
-- **A gap.** If one of those other conditions has the word `or`, as `it == -999.0 or 0.0 <= it <= 14.0` does, `:measured` is refused too, whatever the readings are. A gap that's written some other way, such as `it is -999 | 0..=14` or in a function that the condition calls, isn't seen, and `:measured` may put levels in it.
+- **A gap.** If one of those other conditions has the word `or`, as `it == -999.0 or 0.0 <= it <= 14.0` does, `:measured` and a list are refused too, whatever the readings are. A gap that's written some other way, such as `it is -999 | 0..=14` or in a function that the condition calls, isn't seen, and `:measured` or a list may put levels in it.
 
 A million points take 2 to 7 seconds and up to 700 MB.
+
+## Listing your own levels
+Lime goes on below pH 5.8, and iron runs short above 7.3.
+
+```stet
+import survey/contours
+
+data Sample { x: F64, y: F64, ph: F64 }
+
+fn main() {
+  samples = [
+    Sample { x: 0, y: 0, ph: 4.8 },
+    Sample { x: 8, y: 0, ph: 6.8 },
+    Sample { x: 0, y: 8, ph: 4.8 },
+  ]
+
+  for contour in contours.draw(samples, "ph", :levels([5.8, 7.3])).contours {
+    lines = contour.lines.map(line => line.points.map(point => (point.x, point.y)))
+    Console.print("pH {contour.level}: {lines}")
+  }
+}
+```
+```text
+pH 5.8: [[(4, 4), (4, 0)]]
+pH 7.3: []
+```
+
+The map has a contour for each listed number and no other, from the lowest up. A repeat counts once, and -0 counts as 0. A level that no reading reaches is there with no lines, so every survey gets the same legend, even one with no records.
+
+- **A list that can't be used** is refused, whatever the records are. An empty one is `:no_levels`. `:bad_levels(numbers)` holds each number that isn't finite, or is outside the field's declared range, such as 15 for a pH that's declared from 0 to 14.
+- **If the field has a condition that isn't a plain bound,** such as `it.abs() <= 90.0`, only the readings show what it can hold. So levels below the lowest site's reading or above the highest, counting sites that are cut off, are refused as `:unclear_levels(levels, condition)`. Write it as `-90.0 <= it <= 90.0` to list any level in that range.
 
 ## Trimming to the ground that was surveyed
 Here a far station is cut off, and a pond takes one side of a hill.
@@ -128,9 +159,11 @@ fn main() {
 
 ## What's proved
 The proofs are checked for the record types in proved.stet. For every map that `draw` returns:
-- **Levels are in range.** Each is inside the map's `declared_range`. With `:measured`, each is also strictly between the readings of two sites that aren't cut off, however little of your type's range could be read. If your type rules out numbers between those two without an `or`, a level may be one of them.
-- **No level is beyond a whole-number limit,** for untrimmed maps of four sample types: an optional percentage, a u8 that its record bounds, and two records whose conditions can't be read, for which `:declared` is refused. Reading the limits of any other type, including float and Decimal bounds, is only tested.
+- **Levels are in range.** Each is inside the map's `declared_range`. With a count or a step over `:measured`, each is also strictly between the readings of two sites that aren't cut off, however little of your type's range could be read. If your type rules out numbers between those two without an `or`, a level may be one of them.
+- **No level is beyond a whole-number limit,** for untrimmed maps of four sample types: an optional percentage, a u8 that its record bounds, and two records whose conditions can't be read, drawn over `:declared`, where only a list between the readings isn't refused. Reading the limits of any other type, including float and Decimal bounds, is only tested.
 - **The levels are strictly increasing,** and there are no more than `:at_most` allows, or than `max_levels` with a `:step`. That neighboring levels differ is checked as each is made, and a step that's too fine for floats is refused.
+- **A list gives just its levels, each once,** with 0 for -0. A list that's empty, or has a number that isn't finite, never gives a map. If a condition can't be read, each level is from the lowest reading to the highest.
+- **A level's lines depend only on that level and the map's sites and triangles.** For one sample record, two maps with the same trimming give any level that they share identical lines, whatever their spacings and spans.
 - **The points used plus the points skipped equal the number of records.** Those used are the ones whose three numbers are present.
 - **There's one site for each place where the reading was taken, and no other.** A lone reading is kept exactly. That a mean is between the lowest and highest readings at its place is checked on every call. That the right numbers are read from a record is proved for an untrimmed map of an optional float over a float x and an Int y, and only tested for other fields.
 - **Each vertex is where an edge reaches the level.** The edge belongs to one of the map's triangles, with one corner below the level and the other at or above it. The vertex is within 0.000001 of the interpolated place in x and in y, if coordinates are within ±1e8 and readings within ±1e50. Larger numbers, and edges shorter than that tolerance, are only tested.
@@ -145,12 +178,13 @@ For two sample records with an `or`, one in the field's type and one in the reco
 
 For one sample record, it's proved that if a call is refused for too many levels, any map that it gives with another limit does have more than the first allowed. That a high enough limit gives a map at all is only tested.
 
-For the sample percentage, it's also proved that `:at_most` one or more levels is never refused if the coordinates are finite, with no rings and any good `max_edge`, even one that cuts off every site.
+For the sample percentage, it's also proved that `:at_most` one or more levels is never refused if the coordinates are finite, with no rings and any good `max_edge`, even one that cuts off every site. On the same terms, a list is drawn just when it isn't empty and all its numbers are from 0 to 100.
 
 The proofs don't show that `draw` or `outline` never panics or always returns. They'd also allow a map with no levels or no triangles, which only the tests rule out.
 
 ## What's only tested
 - The levels are all of the round ones described above, by comparison with whole-number arithmetic.
+- `over` and `max_levels` make no difference to a list, and each refusal of one names the right numbers (tests/listed.tests). Its lines match contouring each triangle separately (tests/ground.tests).
 - A step is drawn with a limit of exactly its number of levels, and refused with one less (tests/limit.tests). The refusal doesn't make the levels, even if there are 10^15 of them.
 - A limit is kept or refused in each of some 20 ways of writing one (tests/declared.tests).
 - The same figures give the same map in an F64, an F32 or a Decimal (tests/ties.tests).
@@ -161,5 +195,5 @@ The proofs don't show that `draw` or `outline` never panics or always returns. T
 - A triangle is dropped just when `max_edge`, the boundary or a hole rules it out, by comparison with clipping each ring to each triangle, and the same ones are dropped at extreme scales. A trimmed map has all of its levels, and each piece of their lines once (tests/ground.tests).
 - A ring is refused just when comparing every pair of its sides finds a fault (src/ring.tests).
 - Each polyline of an outline keeps to one piece of ground, for random choices of triangles (tests/outline.tests).
-- Surveys of 100,000 points in five layouts give the lines of a known slope (test/large.stet).
+- Surveys of 100,000 points in five layouts give the lines of a known slope, and one gives them again from a list of 100,000 levels (test/large.stet).
 - Surveys of 200,000 points are trimmed by a 5,000-point fence and 50 ponds in under 10 seconds, with no vertex outside the fence or in a pond (test/fenced.stet).

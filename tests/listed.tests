@@ -178,3 +178,10 @@ test "any finite numbers come back once each, with finite lines" (
     expect contour.lines.all(line => line.points.all(at => at.x.is_finite() and at.y.is_finite()))
   }
 }
+
+test "README.md's example has a line for lime, and none for iron" {
+  records = [sample(0, 0, 4.8), sample(8, 0, 6.8), sample(0, 8, 4.8)]
+  map = contours.draw(records, "value", :levels([5.8, 7.3]))
+  expect levels_of(map) == [5.8, 7.3] and line_counts(map) == [1, 0]
+  expect map.contours[0].lines[0].points == points([(4, 4), (4, 0)])
+}
