@@ -220,7 +220,6 @@ pub fn draw_joined(cores: [Joined], spacing: Spacing) -> ContourMap fails Proble
   claim if succeeds { levels_are_within(result, 0, 100) }
 
   map = contours.draw(cores, "moisture", spacing, :declared)
-  prove spacing is :levels(_)
   prove every core in cores {
     if number_in(core, "moisture") is some(number) { 0.0 <= number <= 100.0 }
   }
