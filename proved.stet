@@ -218,6 +218,7 @@ pub fn draw_depth(cores: [Core], spacing: Spacing, over: Span) -> ContourMap fai
 
 pub fn draw_joined(cores: [Joined], spacing: Spacing) -> ContourMap fails Problem {
   claim if succeeds { levels_are_within(result, 0, 100) }
+  claim if succeeds { spacing is :levels(_) }
 
   map = contours.draw(cores, "moisture", spacing, :declared)
   prove every core in cores {
@@ -230,9 +231,9 @@ pub fn draw_joined(cores: [Joined], spacing: Spacing) -> ContourMap fails Proble
 
 pub fn draw_if_present(cores: [IfPresent], spacing: Spacing) -> ContourMap fails Problem {
   claim if succeeds { levels_are_within(result, 0, 100) }
+  claim if succeeds { spacing is :levels(_) }
 
   map = contours.draw(cores, "moisture", spacing, :declared)
-  prove spacing is :levels(_)
   prove every core in cores {
     if number_in(core, "moisture") is some(number) { 0.0 <= number <= 100.0 }
   }
