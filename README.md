@@ -158,29 +158,39 @@ fn main() {
 ```
 
 ## What's proved
-The proofs are checked for the record types in proved.stet. For every map that `draw` returns:
-- **Levels are in range.** Each is inside the map's `declared_range`. With a count or a step over `:measured`, each is also strictly between the readings of two sites that aren't cut off, however little of your type's range could be read. If your type rules out numbers between those two without an `or`, a level may be one of them.
-- **No level is beyond a whole-number limit,** for untrimmed maps of four sample types: an optional percentage, a u8 that its record bounds, and two records whose conditions can't be read, drawn over `:declared`, where only a list between the readings isn't refused. Reading the limits of any other type, including float and Decimal bounds, is only tested.
-- **The levels are strictly increasing,** and there are no more than `:at_most` allows, or than `max_levels` with a `:step`. That neighboring levels differ is checked as each is made, and a step that's too fine for floats is refused.
-- **A list gives just its levels, each once,** with 0 for -0. A list that's empty, or has a number that isn't finite, never gives a map. If a condition can't be read, each level is from the lowest reading to the highest.
-- **A level's lines depend only on that level and the map's sites and triangles.** For one sample record, two maps with the same trimming give any level that they share identical lines, whatever their spacings and spans.
-- **The points used plus the points skipped equal the number of records.** Those used are the ones whose three numbers are present.
-- **There's one site for each place where the reading was taken, and no other.** A lone reading is kept exactly. That a mean is between the lowest and highest readings at its place is checked on every call. That the right numbers are read from a record is proved for an untrimmed map of an optional float over a float x and an Int y, and only tested for other fields.
-- **Each vertex is where an edge reaches the level.** The edge belongs to one of the map's triangles, with one corner below the level and the other at or above it. The vertex is within 0.000001 of the interpolated place in x and in y, if coordinates are within ±1e8 and readings within ±1e50. Larger numbers, and edges shorter than that tolerance, are only tested.
-- **No line is left out or broken, on the map's triangles.** Every triangle that a level cuts has its piece in one of that level's lines, unless the piece has no length. Every step of a line is such a piece. A line either closes, or starts and ends on edges that have a triangle on one side only. This relies on no two triangles lying on the same side of an edge that a level crosses, which is checked on every call, and would panic.
+The proofs are checked for the sample record types in proved.stet, and yours runs through the same code. They cover trimmed maps too, unless a rule says otherwise. Three gaps apply throughout:
+- **Reading your type is only tested,** apart from the samples at the end of this section. That means taking the right numbers from a record, finding its limits, and noticing a condition that isn't a plain bound. So a level is proved to be inside the range that was found, but that this is your type's range is only tested.
+- **Making the triangles is only tested.** The rules for lines and the outline hold on whichever triangles the map has, even if it has none.
+- **That you get a map is mostly only tested.** The proofs don't show that `draw` or `outline` never panics or always returns. They'd also allow a count or a step to give no levels.
 
-Except where they say otherwise, those hold for trimmed maps too, on the triangles that are kept. So every step of a line is in a kept triangle, and each line closes or ends on the outline. Also:
-- **Trimming only takes triangles away.** For one sample record, wherever the trimmed and untrimmed calls both give a map, they have the same `sites`, `used` and `skipped`, each kept triangle is one of the untrimmed map's, and `cut_off` is just the sites that lost all of theirs, in rising order. If no triangle is dropped, the maps are identical. That the trimmed call does then give a map is only tested.
-- **`max_edge` drops just the triangles that it finds a longer side in,** for the same record, and a bad one is always refused. That lengths are compared exactly is only tested, as is all that a boundary or a hole drops, and which rings are refused.
+### Levels
+- **Each level is inside the map's `declared_range`.**
+- **The levels are strictly increasing.** For a count or a step, that's checked as each is made, and a step that's too fine for floats is refused.
+- **There are no more levels than you allow,** by `:at_most`, or by `max_levels` with a step.
+- **Over `:measured`, each level of a count or a step is strictly between two readings,** at sites that aren't cut off. It may still be a number that your type rules out, if that gap is written without an `or`.
+- **A list gives just its levels, each once,** with 0 for -0. One that's empty, or has a number that isn't finite, never gives a map. If the field is found to have a condition that isn't a plain bound, no listed level is drawn beyond the readings.
+
+### Records and lines
+- **The points used plus the points skipped equal the number of records.** Those used are the ones whose three numbers are present.
+- **There's one site for each place where the reading was taken, and no other.** A lone reading is kept exactly. That a mean is between the lowest and highest readings at its place is checked on every call.
+- **Each vertex is where a triangle's edge reaches the level.** One end of the edge is below the level, and the other is at or above it. The vertex is within 0.000001 of the interpolated place in x and in y, if coordinates are within ±1e8 and readings within ±1e50. Larger numbers, and edges shorter than that tolerance, are only tested.
+- **No line is left out or broken.** Every triangle that a level cuts has its piece in one of that level's lines, unless the piece has no length, and lines are made of nothing else. Each line closes, or starts and ends on the outline. This relies on no two triangles lying on the same side of an edge that a level crosses, which is checked on every call, and would panic.
+- **A level's lines depend only on that level and the map's sites and triangles.**
 - **The outline has each side with a triangle on one side only, once, and nothing else.** Each polyline follows its triangles' sides in their own direction, closes, and otherwise repeats no site. That pieces which meet at corners have separate ones is only tested.
 
-For two sample records with an `or`, one in the field's type and one in the record's `where`, it's proved that every call is refused. Other places for an `or`, and which condition is named, are only tested (tests/gaps.tests).
+### Comparing two calls
+These are proved for one sample type, with the same records in both calls.
+- **A level has the same lines, whichever spacing and span gave it,** if the trimming is the same.
+- **Trimming only takes triangles away.** The trimmed map has the same `sites`, `used` and `skipped`, and no new triangle. `cut_off` is just the sites that lost all of theirs, in rising order. If no triangle is dropped, the maps are identical.
+- **`max_edge` drops each triangle with a side that's measured as longer,** and with no rings, it drops no other. A bad `max_edge` is always refused. Measuring a side is only tested, as is all that a boundary or a hole drops, and which rings are refused.
+- **A step is only refused for too many levels if it has them.** Any map that it gives with another `max_levels` has more than the first allowed.
 
-For one sample record, it's proved that if a call is refused for too many levels, any map that it gives with another limit does have more than the first allowed. That a high enough limit gives a map at all is only tested.
-
-For the sample percentage, it's also proved that `:at_most` one or more levels is never refused if the coordinates are finite, with no rings and any good `max_edge`, even one that cuts off every site. On the same terms, a list is drawn just when it isn't empty and all its numbers are from 0 to 100.
-
-The proofs don't show that `draw` or `outline` never panics or always returns. They'd also allow a map with no levels or no triangles, which only the tests rule out.
+### Reading the sample types
+- **The right numbers are read** for an untrimmed map of an optional float pH, over a float x and an Int y.
+- **No level is beyond a whole-number limit,** for untrimmed maps of an optional percentage, and of a u8 that its record bounds. For a float limit, such as a pH of 0 to 14, that's proved for a count or a step over `:measured`, but only tested for a list or over `:declared`. Decimal limits are only tested.
+- **A limit that isn't a plain bound is still kept,** for two samples that are drawn untrimmed over `:declared`. A count or a step is refused, and so is a list that goes past the limit.
+- **A reading with an `or` is never drawn,** for one sample with it in the field's type, and one with it in the record's `where`. Other places for an `or`, and which condition is named, are only tested (tests/gaps.tests).
+- **A sound call isn't refused,** for the percentage, with finite coordinates, no rings and any good `max_edge`, even one that cuts off every site. `:at_most` one or more is always drawn. A list is drawn just when it isn't empty and all its numbers are from 0 to 100.
 
 ## What's only tested
 - The levels are all of the round ones described above, by comparison with whole-number arithmetic.
