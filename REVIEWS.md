@@ -35,3 +35,59 @@ These follow README.md and NOTES.md, but could hurt a user. I saw each one.
 5. **A limit in a `claim` isn't seen.** With `claim 0.0 <= @ph <= 14.0` below the record, `:levels([15])` gives a map.
 6. **`:at_most` has no limit like a step's.** Three records with `:at_most(10_000_000)` give 9,999,999 levels and take 2.2 GB, so a count that a user types in can use up the memory.
 7. **One slanting transect gets lines, though it covers no ground.** (0.1, 0.3), (0.2, 0.6), (0.3, 0.9) and (0.4, 1.2), reading 1, 5, 1 and 1, give a line at level 3 that runs along the transect, past the place that reads 5.
+
+## 2027-01-07, at 1c40c2e (where the review above didn't look)
+I found two kinds of record that can't be drawn as README.md says, and another slow case. I found no wrong line, lost record or panic. The code is as it was for the review above, so its bugs are still open.
+
+### What I tried
+All of it was from separate programs that added the package, apart from running the demo.
+- Using it as a program would: types in other modules, private, skipped, secret and borrowed fields, the map as JSON, `stet prove` with seven record types, and `stet release`.
+- JavaScript and WebAssembly builds, whose answers to 2,000 random calls were the same as a native build's.
+- Giving a map's outline back as its boundary and holes, which gave the same map 2,385 times. As a hole, it left just the other triangles 1,876 times.
+- 20,000 counts against exact fractions, and 300,000 readings in F32s and long Decimals. All agreed.
+- 500 grids with records missing, whose whole cells all had the same diagonal.
+- Times for some 30 more layouts and rings, such as spirals, fans, polar grids, survey tracks, a shore that's also the boundary, and a million records at 20 places.
+
+### Bugs
+1. **A record with private fields can only be drawn from the module that declares it.**
+   - Input: these two files.
+     ```stet
+     // soil.stet
+     import survey/contours
+
+     pub type Sample { x: F64, y: F64, ph: F64 }
+     pub Sample is contours.Field { may read }
+
+     pub fn samples() -> List<Sample> { [Sample { x: 0, y: 0, ph: 5 }] }
+     ```
+     ```stet
+     // main.stet
+     import survey/contours
+     import ./soil
+
+     fn main() { Console.print("{contours.draw(soil.samples(), "ph").used}") }
+     ```
+   - Right answer: 1. README.md says that such a type needs that line, and names no other limit. Keeping a type in a module of its own is the usual reason for private fields.
+   - What it did: it doesn't compile. The error is `unmet-trait`: "`soil.Sample` lends its fields to the module that declares `survey/contours.…`, and this function is in another." It's the same if x, y and ph are `pub` and just one other field is private. Without `pub` on the line, as README.md writes it, the error says to add that. The same call works inside soil.stet.
+
+2. **Long, thin holes take minutes if they slant, even when their sides are short.** These are few holes, and the survey is square, so it isn't the input of bug 1 above.
+   - Input: records scattered evenly over a square of 5,000 by 5,000, reading x / 1000. The holes are evenly spaced ditches, each 0.5 wide and running the square's whole height, with a point every 25 along both banks. Turn the records and the holes together about the origin, and call `draw(records, "v", holes: holes)`.
+   - Right answer: about the same time at any angle, since it's the same ground. README.md warns only of long sides, and says that a walked fence's length hardly matters.
+   - What it did: it took the times below. With a million records, it kept the same number of triangles at both angles.
+
+   | Records | Ditches | Upright | Turned by 45° |
+   |-|-|-|-|
+   | 1,000,000 | 100 | 3.5 s | 20 s |
+   | 1,000,000 | 500 | 3.2 s | 49 s |
+   | 3,000,000 | 1,000 | 8.0 s | 304 s |
+
+3. **A `data` record doesn't compile if some format skips one of its fields, or one is secret.** This is minor.
+   - Input: `data Sample { x: F64, y: F64, ph: F64, note: Text = "" }` with `Sample is Json { skip note }`, or the same with `csv.Csv`. Or have `key: secret [u8; 2] = [0; 2]` in place of the note, with no format. Then draw "ph".
+   - Right answer: a map. README.md says that "the record's other fields can be anything" and that "a `data` record needs nothing more".
+   - What it did: `unmet-trait`, with a message about private and secret fields. Adding `Sample is contours.Field` gets the first one drawn. I found no line that works for the secret: the error says to skip it, and `skip key` is refused as doing nothing.
+
+### For the owner to decide
+These break no rule in README.md or NOTES.md, but could hurt a user. I saw each one.
+1. **A grid that's turned from the axes gets false lines along its border, unless it's trimmed.** Take a 4 by 4 grid, one unit apart, whose two middle columns read 10 and whose outer ones read 0. `:levels([5])` gives two straight lines. With each place moved to (0.8x - 0.6y, 0.6x + 0.8y), to one decimal place, they become one line. It's joined by a piece from (0.2, 3.9) to (-1, 3), which runs over both of the places there that read 10. README.md mentions this, and `max_edge: 1.5` cures it. But `max_edge: 2.5`, in the range that README.md says to start at, leaves part of the false piece.
+2. **A code in a coordinate is drawn as a place, even if its type has an `or`.** With `x: F64 where it == -999.0 or 0.0 <= it <= 100.0`, let (0,0), (8,0) and (0,8) read 5, and (-999,4) read 7. `:step(1)` skips nothing, and draws a line at x = -499.5. The same condition on the reading is refused.
+3. **A `Size` field counts as declaring a range of 0 to 2^56.** So a count of worms over `:declared` gets the levels 0, 1e16 and so on to 7e16, where an Int or a u64 is refused for having no upper end.
