@@ -1,5 +1,5 @@
 // The surveys that the tests of trimming share.
-import contours { ContourMap, Point }
+import contours { Contour, ContourMap, Point, Polyline }
 
 pub data Sample { x: F64, y: F64, value: F64 }
 
@@ -25,4 +25,15 @@ pub fn from_lowest(closed: [Point]) -> List<Point> {
   expect closed.first() == closed.last()
   start = closed.find_min_by(point => (point.x, point.y)) else panic("a polyline has points")
   closed[start..closed.size - 1] + closed[..start]
+}
+
+// Three places and their readings, for making records of any type.
+pub const wedge: [(F64, F64, F64); 3] = [(0, 0, 5), (0, 8, 5), (8, 0, 7)]
+
+// Whether the map has just these levels, with the wedge's line at 6 and no other line.
+pub fn is_wedge(map: ContourMap, levels: [F64]) -> Bool {
+  line = Polyline { points: points([(4, 4), (4, 0)]), is_closed: false }
+  map.used == 3 and map.contours == levels.map(level => {
+    Contour { level, lines: if level == 6.0 { [line] } else { [] } }
+  })
 }

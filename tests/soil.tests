@@ -1,0 +1,19 @@
+// Record types that lend their fields, for lent.tests to draw from another module.
+import contours
+import ./hill { wedge }
+
+pub type Private { x: F64, y: F64, ph: F64 }
+pub Private is contours.Field { may read }
+
+pub fn private_wedge() -> List<Private> { wedge.map(((x, y, ph)) => Private { x, y, ph }) }
+
+pub type Labeled { pub x: F64, pub y: F64, pub ph: F64, label: Text = "" }
+pub Labeled is contours.Field { may read }
+
+pub fn labeled_wedge() -> List<Labeled> { wedge.map(((x, y, ph)) => Labeled { x, y, ph }) }
+
+type Ph = F64 where 0.0 <= it <= 14.0
+pub type Limited { x: F64, y: F64, ph: Ph }
+pub Limited is contours.Field { may read }
+
+pub fn limited_wedge() -> List<Limited> { wedge.map(((x, y, ph)) => Limited { x, y, ph }) }
