@@ -1,7 +1,7 @@
 // A record that lends its fields is drawn from any module that can use its type.
-import contours { Problem }
+import contours { ContourMap, Problem, Spacing, Span }
 import ./hill { is_wedge }
-import ./soil
+import ./soil { Open }
 
 test "a record with private fields is drawn from another module" {
   expect is_wedge(contours.draw(soil.private_wedge(), "ph", :step(1)), [6])
@@ -13,4 +13,40 @@ test "a private field's limits count in another module" {
 
   problem = Problem.bad_levels([15])
   expect contours.draw(soil.limited_wedge(), "ph", :levels([6, 15])) fails problem
+}
+
+type Outcome = drawn(ContourMap) | refused(Problem)
+
+fn outcome(draw: fn() -> ContourMap fails Problem) -> Outcome {
+  Outcome.drawn(draw()) catch problem { :refused(problem) }
+}
+
+type Ph = F64 where 0.0 <= it <= 14.0
+pub type Tenths = Decimal(1)
+pub type Share = distinct u8 where it <= 100
+type Tilt = F64 where it.abs() <= 90.0
+type Coded = Int where it == -999 or 0 <= it <= 14
+
+test "hiding a record's fields changes neither its map nor its refusal" (
+  optional: List<Open<Ph?>>,
+  decimal: List<Open<Tenths>>,
+  wrapped: List<Open<Share>>,
+  unclear: List<Open<Tilt>>,
+  coded: List<Open<Coded>>,
+  over: Span,
+) {
+  for name in ["ph", "depth"] {
+    for spacing in [Spacing.at_most(4), :levels([6, 31])] {
+      expect outcome(() => contours.draw(soil.hide(optional), name, spacing, over))
+        == outcome(() => contours.draw(optional, name, spacing, over))
+      expect outcome(() => contours.draw(soil.hide(decimal), name, spacing, over))
+        == outcome(() => contours.draw(decimal, name, spacing, over))
+      expect outcome(() => contours.draw(soil.hide(wrapped), name, spacing, over))
+        == outcome(() => contours.draw(wrapped, name, spacing, over))
+      expect outcome(() => contours.draw(soil.hide(unclear), name, spacing, over))
+        == outcome(() => contours.draw(unclear, name, spacing, over))
+      expect outcome(() => contours.draw(soil.hide(coded), name, spacing, over))
+        == outcome(() => contours.draw(coded, name, spacing, over))
+    }
+  }
 }

@@ -17,3 +17,26 @@ pub type Limited { x: F64, y: F64, ph: Ph }
 pub Limited is contours.Field { may read }
 
 pub fn limited_wedge() -> List<Limited> { wedge.map(((x, y, ph)) => Limited { x, y, ph }) }
+
+data Visit { day: Int = 0 }
+type Weather = dry | wet
+
+// This holds any kind of reading, beside fields whose types no other module can name.
+pub type Hidden<T> { x: i8, y: i8, ph: T, depth: u8, visit: Visit, weather: Weather? }
+  where depth <= 30
+
+pub Hidden<T> is contours.Field { may read }
+
+// The same numbers, with nothing hidden.
+pub data Open<T> { x: i8, y: i8, ph: T, depth: u8 } where depth <= 30
+
+pub fn hide<T: Copy>(records: [Open<T>]) -> List<Hidden<T>> {
+  records.map(record => Hidden {
+    x: record.x,
+    y: record.y,
+    ph: record.ph,
+    depth: record.depth,
+    visit: Visit {},
+    weather: :dry,
+  })
+}
