@@ -21,6 +21,7 @@
 15. A map that's drawn from a list has just the listed levels, each once, whatever `over` and `max_levels` are.
 16. A level has the same lines, whichever spacing gave it.
 17. A list that's empty, or has a number that isn't finite or is outside the declared range, is refused, whatever the records are. The message gives each number that's at fault.
+18. A record that lends its fields as README.md says can be drawn from any module that can use its type, and its limits count there too.
 
 ## Other rules
 - A `claim` below a record isn't part of its declared range, so `:declared` or a list can give levels beyond one. Stet only shows a library the claims of a type that some format reads, such as one that `is Json`, and those count as conditions that can't be read, so one with an `or` refuses both spans.
@@ -42,6 +43,7 @@
 - If several conditions can't be read, a refusal names the last that has an `or`. If none has, it names the last.
 - The word `or` and a field's name are looked for in a condition's text, so they count inside a string too, but not in a comment or the condition's message.
 - Only a record's own fields can be named, and not those of a record inside it.
+- Stet only lends a record's fields to this package and to the type's own module. So another module has to call `draw` itself, and can't go through a generic `record of Field` function of its own.
 - A refined record, such as `Sample where it.ph <= 7.0`, has to be passed as `draw<Sample>`, and its extra condition isn't seen.
 - A bad `max_edge` is refused first, then the boundary, then the holes in order, and all before any other problem.
 - A bad list is refused after a bad name for the reading, and before any problem with the coordinates' names, the records or a condition that can't be read.

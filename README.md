@@ -52,7 +52,7 @@ demo/main.stet reads a soil survey from CSV and prints a picture of it:
 
 The result has `contours` (each a `level` and its `lines`), `used`, `skipped`, the `declared_range`, the `sites` and `triangles` that the lines were drawn over, and the sites that trimming `cut_off`. A line has `points` and `is_closed`. Higher readings are on its left, and a closed one ends by repeating its first point. Unless you trim the map, lines reach to the points' convex hull, where long, thin triangles can bend them or carry them along the border, as on a grid that's turned from the axes.
 
-- **Fields.** A reading or a coordinate can be a float, an integer or a Decimal, refined, distinct or optional. The record's other fields can be anything. A `data` record needs nothing more. One that's declared with `type` has private fields, so it has to say `Sample is contours.Field { may read }`.
+- **Fields.** A reading or a coordinate can be a float, an integer or a Decimal, refined, distinct or optional. The record's other fields can be anything. A `data` record needs nothing more. One that's declared with `type` has private fields, so it has to say `pub Sample is contours.Field { may read }`. Any module that can use the type can then draw it, so long as the distinct and Decimal types in its fields are `pub` too. Without `pub` on that line, only its own module can.
 - **Absence.** A record is skipped if its reading or a coordinate is none or NaN. Otherwise an infinite one is refused. A code such as -999 counts as a reading, so change it to none first, as shown below.
 - **The declared range** is made of the plain bounds, such as `0.0 <= it <= 14.0`, on the field's type and on that field in the record's own `where`, and the limits of an integer type such as u8. Other conditions, such as `it.abs() <= 90.0`, aren't part of it. `:declared` is refused if the field's type has one of those, if one in the record's `where` names the field, or if the range lacks an end. So write `where moisture <= 100, depth <= 30` with a comma and not `and`, and put an optional field's bounds on the type inside it. A `claim` below a record usually can't be seen at all, so put a limit in a `where`.
 - **A gap.** If one of those other conditions has the word `or`, as `it == -999.0 or 0.0 <= it <= 14.0` does, `:measured` and a list are refused too, whatever the readings are. A gap that's written some other way, such as `it is -999 | 0..=14` or in a function that the condition calls, isn't seen, and `:measured` or a list may put levels in it.

@@ -4,8 +4,11 @@
 
 pub module
 
+// A record only lends its fields to the module that declares `Field`, so that has to be this one.
+part src/fields
+
+import type_parts { Optional, Rule }
 import ./src/delaunay
-import ./src/fields { Declaration, number_in }
 import ./src/levels { check_list, choose }
 import ./src/mesh { Mesh }
 import ./src/outline
@@ -14,9 +17,6 @@ import ./src/problem
 import ./src/range
 import ./src/survey { Row, Survey }
 import ./src/trim { Trim }
-
-// A record type with private fields lends them by saying `Sample is contours.Field { may read }`.
-pub trait Field = fields.Field
 
 pub type Contour = mesh.Contour
 pub type End = range.End
@@ -137,8 +137,8 @@ pub fn draw<R: record of Field>(
   // If a condition can't be read, this is what keeps a list between the type's limits.
   claim if succeeds
       and spacing is :levels(_)
-      and fields.column(records, reading) returns column
-      and column.declaration.other_condition is not none {
+      and column(records, reading) returns found
+      and found.declaration.other_condition is not none {
     every contour in result.contours { is_within_readings(contour.level, result.sites) }
   }
 
@@ -147,10 +147,10 @@ pub fn draw<R: record of Field>(
   }
 
   limits = Trim.of(max_edge, boundary, holes)
-  readings = fields.column(records, reading)
+  readings = column(records, reading)
   if spacing is :levels(listed) { check_list(listed, readings.declaration.range) }
-  xs = fields.column(records, x).values
-  ys = fields.column(records, y).values
+  xs = column(records, x).values
+  ys = column(records, y).values
   rows = List.filled_by(records.size, i => Row { x: xs[i], y: ys[i], reading: readings.values[i] })
   prove identical(rows, given)
   map_of(Survey.of(rows), readings.declaration, spacing, over, max_levels, limits)

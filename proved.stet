@@ -1,7 +1,6 @@
 // This file is only here for the proofs. The claims of a generic function are proved for the types
 // that it's called with, so this calls `draw` with a record that has each kind of field.
-import ./contours { ContourMap, Point, Problem, Site, Spacing, Span, Triangle }
-import ./src/fields { number_in }
+import ./contours { ContourMap, Point, Problem, Site, Spacing, Span, Triangle, number_in }
 import ./src/point { is_farther_than }
 import ./src/trim { are_cut_off }
 

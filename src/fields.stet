@@ -1,11 +1,9 @@
 // Finds a numeric field by its name in any record type, along with the range that's declared for
 // it.
-import type_parts { Optional, Rule }
-import ./problem { Problem }
-import ./range { End, Range }
+part of contours
 
 // What a type says about the numbers that it may hold.
-pub data Declaration {
+data Declaration {
   range: Range = Range {},
   // The source of a condition that isn't a plain bound, and so may rule out more than `range` does.
   // It's one with an `or`, if any has one.
@@ -14,21 +12,22 @@ pub data Declaration {
 
 // Whether numbers between two allowed ones may be ruled out, as by `it == -999.0 or it >= 0.0`. We
 // can't tell what a condition allows, so this goes by the word `or` alone.
-pub fn Declaration.may_have_gap(self) -> Bool {
+fn Declaration.may_have_gap(self) -> Bool {
   @other_condition is some(condition) and has_word(condition, "or")
 }
 
 // One field of all the records, in their order. A value is none where the field is absent.
-pub data Column { declaration: Declaration, values: List<F64?> }
+data Column { declaration: Declaration, values: List<F64?> }
 
-// Every type meets this, so a record can hold anything beside its readings.
+// Every type meets this, so a record can hold anything beside its readings. A record type with
+// private fields lends them by saying `pub Sample is contours.Field { may read }`.
 pub trait Field reads {
   // Returns none for a type that isn't numeric.
   declaration() -> Declaration? uses nothing
   number(self) -> F64? uses nothing
 }
 
-pub fn column<R: record of Field>(records: [R], name: Str) -> Column fails Problem {
+fn column<R: record of Field>(records: [R], name: Str) -> Column fails Problem {
   claim if succeeds { result.values.size == records.size }
   claim if succeeds {
     every i, record in records { identical(result.values[i], number_in(record, name)) }
@@ -50,7 +49,7 @@ pub fn column<R: record of Field>(records: [R], name: Str) -> Column fails Probl
   fail :no_such_field(name)
 }
 
-pub spec fn number_in<R: record of Field>(record: R, name: Str) -> F64? {
+internal spec fn number_in<R: record of Field>(record: R, name: Str) -> F64? {
   for part in R {
     if part.name == name { return record[part].number() }
   }

@@ -33,7 +33,8 @@ pub const wedge: [(F64, F64, F64); 3] = [(0, 0, 5), (0, 8, 5), (8, 0, 7)]
 // Whether the map has just these levels, with the wedge's line at 6 and no other line.
 pub fn is_wedge(map: ContourMap, levels: [F64]) -> Bool {
   line = Polyline { points: points([(4, 4), (4, 0)]), is_closed: false }
-  map.used == 3 and map.contours == levels.map(level => {
-    Contour { level, lines: if level == 6.0 { [line] } else { [] } }
-  })
+  map.used == 3
+    and map.contours == levels.map(level => {
+      Contour { level, lines: if level == 6.0 { [line] } else { [] } }
+    })
 }
