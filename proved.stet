@@ -241,6 +241,22 @@ pub fn draw_if_present(cores: [IfPresent], spacing: Spacing) -> ContourMap fails
   map
 }
 
+// These only have to be finite, so any list of finite levels is drawn, whatever the readings are.
+pub type Finite = F64 where it.is_finite()
+pub data Assay { x: Finite, y: Finite, lead: Finite, zinc: F64 } where zinc.is_finite()
+
+pub fn draw_lead(assays: [Assay], listed: List<F64>, over: Span) -> ContourMap fails Problem {
+  claim succeeds == (listed.size > 0 and every level in listed { level.is_finite() })
+
+  contours.draw(assays, "lead", :levels(listed), over)
+}
+
+pub fn draw_zinc(assays: [Assay], listed: List<F64>, over: Span) -> ContourMap fails Problem {
+  claim succeeds == (listed.size > 0 and every level in listed { level.is_finite() })
+
+  contours.draw(assays, "zinc", :levels(listed), over)
+}
+
 // These allow a code as well as a pH, and nothing between the two.
 pub type CodedPh = F64 where it == -999.0 or 0.0 <= it <= 14.0
 pub data Logged { x: F64, y: F64, ph: CodedPh? }

@@ -1,6 +1,6 @@
 // A condition that only says that the reading is finite counts as if it weren't there.
-import contours { Field, Problem }
-import ./hill { is_wedge, levels_of, wedge }
+import contours { Field, Problem, Spacing, Span }
+import ./hill { is_wedge, levels_of, outcome, wedge }
 
 type Finite = F64 where it.is_finite()
 data Station<T> { x: F64, y: F64, v: T }
@@ -43,4 +43,55 @@ test "a condition beside it that can't be read is the one that's named" {
   records = wedge.map(((x, y, v)) => Station<Beside> { x, y, v })
   problem = Problem.unclear_levels([100], "it.abs() <= 90.0")
   expect contours.draw(records, "v", :levels([6, 100])) fails problem
+}
+
+type Coded = F64 where it == -999.0 or it >= 0.0
+type Single = F32 where it.is_finite(), "has to be a number, or left out"
+
+// Each field of one has the same conditions as in the other, apart from being finite.
+data Without {
+  x: i8,
+  y: i8,
+  free: F64,
+  single: F32,
+  ph: F64 where 0.0 <= it <= 14.0,
+  tilt: F64 where it.abs() <= 90.0,
+  coded: Coded,
+  depth: F64,
+} where 0.0 <= depth <= 30.0
+
+data With {
+  x: i8,
+  y: i8,
+  free: Finite?,
+  single: Single,
+  ph: Finite where 0.0 <= it <= 14.0,
+  tilt: Beside,
+  coded: Coded where it.is_finite(),
+  depth: F64,
+} where depth.is_finite(), 0.0 <= depth <= 30.0, tilt.is_finite()
+
+type Reading = Int where 0 <= it <= 14
+
+test "being finite changes no map or refusal, with any spacing or span" (
+  rows: List<(i8, i8, Reading)>,
+  listed: List<i8>,
+  over: Span,
+) {
+  plain = rows.map(((x, y, reading)) => {
+    v = F64(reading)
+    Without { x, y, free: v, single: F32(v), ph: v, tilt: v, coded: v, depth: v }
+  })
+
+  finite = rows.map(((x, y, reading)) => {
+    v = F64(reading)
+    With { x, y, free: Finite(v), single: F32(v), ph: v, tilt: v, coded: v, depth: v }
+  })
+
+  for name in ["free", "single", "ph", "tilt", "coded", "depth"] {
+    for spacing in [Spacing.at_most(4), :step(5), :levels(listed.map(level => F64(level) / 8.0))] {
+      expect outcome(() => contours.draw(finite, name, spacing, over))
+        == outcome(() => contours.draw(plain, name, spacing, over))
+    }
+  }
 }

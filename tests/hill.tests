@@ -1,5 +1,5 @@
-// The surveys that the tests of trimming share.
-import contours { Contour, ContourMap, Point, Polyline }
+// The surveys and helpers that the tests share.
+import contours { Contour, ContourMap, Point, Polyline, Problem }
 
 pub data Sample { x: F64, y: F64, value: F64 }
 
@@ -37,4 +37,10 @@ pub fn is_wedge(map: ContourMap, levels: [F64]) -> Bool {
     and map.contours == levels.map(level => {
       Contour { level, lines: if level == 6.0 { [line] } else { [] } }
     })
+}
+
+pub type Outcome = drawn(ContourMap) | refused(Problem)
+
+pub fn outcome(draw: fn() -> ContourMap fails Problem) -> Outcome {
+  Outcome.drawn(draw()) catch problem { :refused(problem) }
 }

@@ -1,6 +1,6 @@
 // A record that lends its fields is drawn from any module that can use its type.
-import contours { ContourMap, Problem, Spacing, Span }
-import ./hill { is_wedge }
+import contours { Problem, Spacing, Span }
+import ./hill { is_wedge, outcome }
 import ./soil { Open }
 
 test "a record with private fields is drawn from another module" {
@@ -13,12 +13,6 @@ test "a private field's limits count in another module" {
 
   problem = Problem.bad_levels([15])
   expect contours.draw(soil.limited_wedge(), "ph", :levels([6, 15])) fails problem
-}
-
-type Outcome = drawn(ContourMap) | refused(Problem)
-
-fn outcome(draw: fn() -> ContourMap fails Problem) -> Outcome {
-  Outcome.drawn(draw()) catch problem { :refused(problem) }
 }
 
 type Ph = F64 where 0.0 <= it <= 14.0
