@@ -1,10 +1,9 @@
 # Notes
 ## Open questions
-1. Should a listed level that the field can't hold, such as 15 for a pH of 0 to 14, be there with no lines? The ticket on lists says that of a level that no reading reaches, but rule 1 and SPEC.md keep every level inside the declared range, and leaving it out would break rule 15. So for now the list is refused.
-2. Should a list be taken on trust if its field has a condition that can't be read, such as `it.abs() <= 90.0`? The ticket says that its levels needn't lie between the readings, but there only the readings show what the field can hold. So for now rule 1 wins, and a level beyond them is refused. That's the one refusal of a list that depends on the records.
+There are none.
 
 ## Rules that must always hold
-1. Every level lies inside the reading's declared range. Where a `where` may limit the reading in a way that can't be read, levels stay between the readings, or the call is refused.
+1. Every level lies inside the reading's declared range. Where a `where` may limit the reading in a way that can't be read, levels stay between the readings, or the call is refused. A condition that only says that the reading is finite limits nothing.
 2. The levels are strictly increasing.
 3. The points used plus the points skipped equal the number of records given.
 4. A missing reading never shapes the map, and a reading that was taken at a known place is never skipped.
@@ -46,6 +45,7 @@
 - Stet only lends a record's fields to this package and to the type's own module. So another module has to call `draw` itself, and can't go through a generic `record of Field` function of its own.
 - A refined record, such as `Sample where it.ph <= 7.0`, has to be passed as `draw<Sample>`, and its extra condition isn't seen.
 - A bad `max_edge` is refused first, then the boundary, then the holes in order, and all before any other problem.
+- A listed level beyond the readings is refused if a condition can't be read. That's the one refusal of a list that depends on the records.
 - A bad list is refused after a bad name for the reading, and before any problem with the coordinates' names, the records or a condition that can't be read.
 - A ring with several faults is refused for the first of these: a coordinate that isn't finite, too few different points, and meeting itself. Crossing, touching and running back are one fault, which names a side where it happens.
 - A line that passes through a site on its level stops there if it meets a dropped triangle on its lower side, even at just that corner. So two open lines may meet at a site, or one may end where it began.

@@ -55,6 +55,7 @@ The result has `contours` (each a `level` and its `lines`), `used`, `skipped`, t
 - **Fields.** A reading or a coordinate can be a float, an integer or a Decimal, refined, distinct or optional. The record's other fields can be anything. A `data` record needs nothing more. One that's declared with `type` has private fields, so it has to say `pub Sample is contours.Field { may read }`. Any module that can use the type can then draw it, so long as the distinct and Decimal types in its fields are `pub` too. Without `pub` on that line, only its own module can.
 - **Absence.** A record is skipped if its reading or a coordinate is none or NaN. Otherwise an infinite one is refused. A code such as -999 counts as a reading, so change it to none first, as shown below.
 - **The declared range** is made of the plain bounds, such as `0.0 <= it <= 14.0`, on the field's type and on that field in the record's own `where`, and the limits of an integer type such as u8. Other conditions, such as `it.abs() <= 90.0`, aren't part of it. `:declared` is refused if the field's type has one of those, if one in the record's `where` names the field, or if the range lacks an end. So write `where moisture <= 100, depth <= 30` with a comma and not `and`, and put an optional field's bounds on the type inside it. A `claim` below a record usually can't be seen at all, so put a limit in a `where`.
+- **Being finite.** A condition that's just `it.is_finite()`, or just `ph.is_finite()` for the field ph in the record's `where`, counts as if it weren't there, for every spacing and span. That's the only one that does. A longer condition with it inside, such as `it.is_finite() and it >= 0.0`, isn't a plain bound, so write those two with a comma.
 - **A gap.** If one of those other conditions has the word `or`, as `it == -999.0 or 0.0 <= it <= 14.0` does, `:measured` and a list are refused too, whatever the readings are. A gap that's written some other way, such as `it is -999 | 0..=14` or in a function that the condition calls, isn't seen, and `:measured` or a list may put levels in it.
 
 A million points take 2 to 7 seconds and up to 700 MB.
@@ -189,6 +190,7 @@ These are proved for one sample type, with the same records in both calls.
 - **The right numbers are read** for an untrimmed map of an optional float pH, over a float x and an Int y.
 - **No level is beyond a whole-number limit,** for untrimmed maps of an optional percentage, and of a u8 that its record bounds. For a float limit, such as a pH of 0 to 14, that's proved for a count or a step over `:measured`, but only tested for a list or over `:declared`. Decimal limits are only tested.
 - **A limit that isn't a plain bound is still kept,** for two samples that are drawn untrimmed over `:declared`. A count or a step is refused, and so is a list that goes past the limit.
+- **A reading that only has to be finite takes any list** that isn't empty and is all finite, for one untrimmed sample with the condition in the field's type, and one with it in the record's `where`. That it makes no other difference is only tested (tests/finite.tests).
 - **A reading with an `or` is never drawn,** for one sample with it in the field's type, and one with it in the record's `where`. Other places for an `or`, and which condition is named, are only tested (tests/gaps.tests).
 - **A sound call isn't refused,** for the percentage, with finite coordinates, no rings and any good `max_edge`, even one that cuts off every site. `:at_most` one or more is always drawn. A list is drawn just when it isn't empty and all its numbers are from 0 to 100.
 

@@ -83,10 +83,17 @@ fn may_limit(rule: Rule, field: Str) -> Bool {
 
 // Takes in a condition on a part's value. A refined type's own value is the part named "".
 fn Declaration.add(edit self, rule: Rule, part: Str) {
+  if only_says_finite(rule, part) { return }
   match range_of(rule, part) {
     some(range) => @range = @range.intersection(range)
     none => if has_word(rule.source, "or") or not @may_have_gap() { @other_condition = rule.source }
   }
+}
+
+// Every level is finite, so such a condition rules none out.
+fn only_says_finite(rule: Rule, part: Str) -> Bool {
+  subject = if part == "" { "it" } else { part }
+  rule.source.strip_suffix(".is_finite()") == subject
 }
 
 // Returns the bounds that a condition puts on a part's value, if that's all it does.
