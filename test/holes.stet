@@ -1,0 +1,84 @@
+// Trims large surveys by many holes, and checks that it's quick whichever way they run. Pass a
+// number of records to time another size.
+import contours { ContourMap, Point }
+import random
+
+data Sample { x: F64, y: F64, value: F64 }
+data Ground { places: List<Point>, holes: List<List<Point>> }
+
+const usual_size = 200_000
+
+fn scatter(edit rng: random.Rng, count: Int, width: F64, height: F64) -> List<Point> {
+  List.filled_by(count, _ => Point { x: width * rng.float(), y: height * rng.float() })
+}
+
+// A strip that runs north to south, with 10,000 small, upright squares.
+fn levee(size: Int) -> Ground {
+  var rng = random.new(1)
+  square = [(0, 0), (4, 0), (4, 4), (0, 4)].map(((x, y)) => Point { x: F64(x), y: F64(y) })
+  Ground {
+    places: scatter(edit rng, size, 30, 30_000),
+    holes: scatter(edit rng, 10_000, 26, 29_996).map(at => square.map(corner => at + corner)),
+  }
+}
+
+fn Ground.moved(self, move: fn(Point) -> Point) -> Ground {
+  Ground { places: @places.map(move), holes: @holes.map(hole => hole.map(move)) }
+}
+
+fn timed_map(places: [Point], holes: [List<Point>]) -> (ContourMap, Duration) {
+  samples = places.map(place => Sample { x: place.x, y: place.y, value: place.y / 1000.0 })
+  start = Clock.monotonic()
+  map = contours.draw(samples, "value", holes: holes)
+  (map, Clock.monotonic() - start)
+}
+
+fn checksum(map: ContourMap) -> Int {
+  var sum = 0
+  for triangle in map.triangles {
+    for corner in triangle { sum = (sum * 31 + corner) % 1_000_000_007 }
+  }
+
+  sum
+}
+
+// A fast machine can hide a slow search in 2 seconds. So the call also has to take less than three
+// times as long as its records and its holes do apart. `kept` is the checksum at the usual size.
+fn is_right(name: Str, ground: Ground, kept: Int) -> Bool {
+  size = ground.places.size
+
+  // The machine may be busy, so a slow call is tried again.
+  for _ in 0..3 {
+    apart = timed_map(ground.places, []).1 + timed_map([], ground.holes).1
+    (map, elapsed) = timed_map(ground.places, ground.holes)
+    Console.print("{name}: {map.triangles.size} triangles in {elapsed}, against {apart} apart")
+    if size == usual_size and checksum(map) != kept {
+      Log.line("the map for {name} has the wrong triangles, with checksum {checksum(map)}")
+      return false
+    }
+
+    if elapsed < min(apart * 3, 2s * size.ceil_div(usual_size)) { return true }
+  }
+
+  Log.line("the map for {name} took too long")
+  false
+}
+
+fn main() -> u8 {
+  size = match Env.args() {
+    [text] => text.to_int() else panic("the argument is a number of records")
+    else => usual_size
+  }
+
+  strip = levee(size)
+  passed = [
+    is_right("the levee from north to south", strip, 482_533_899),
+    is_right(
+      "the levee from east to west",
+      strip.moved(at => Point { x: at.y, y: at.x }),
+      427_119_078,
+    ),
+  ]
+
+  if passed.has(false) { 1 } else { 0 }
+}
