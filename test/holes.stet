@@ -22,6 +22,26 @@ fn levee(size: Int) -> Ground {
   }
 }
 
+// Two strips of any proportions that cross, with small holes of any proportions along them.
+fn some_roads(edit rng: random.Rng, size: Int) -> Ground {
+  length = 10_000.0 + 40_000.0 * rng.float()
+  width = 1e6 / length / 2.0
+  (across, along) = (4.0 * rng.float().powi(3), 4.0 * rng.float().powi(3))
+  shape = [Point { x: 0, y: 0 }, Point { x: across, y: 0 }, Point { x: 0, y: along }]
+  one = Ground {
+    places: scatter(edit rng, size / 2, width, length),
+    holes: scatter(edit rng, 5_000, width, length).map(at => shape.map(corner => at + corner)),
+  }
+
+  other = one.moved(at => Point { x: at.y - length / 2.0, y: at.x + length / 2.0 })
+  Ground { places: one.places + other.places, holes: one.holes + other.holes }
+}
+
+fn Ground.turned(self, degrees: Int) -> Ground {
+  (sin, cos) = (F64(degrees).to_radians().sin(), F64(degrees).to_radians().cos())
+  @moved(at => Point { x: at.x * cos - at.y * sin, y: at.x * sin + at.y * cos })
+}
+
 fn Ground.moved(self, move: fn(Point) -> Point) -> Ground {
   Ground { places: @places.map(move), holes: @holes.map(hole => hole.map(move)) }
 }
@@ -44,7 +64,7 @@ fn checksum(map: ContourMap) -> Int {
 
 // A fast machine can hide a slow search in 2 seconds. So the call also has to take less than three
 // times as long as its records and its holes do apart. `kept` is the checksum at the usual size.
-fn is_right(name: Str, ground: Ground, kept: Int) -> Bool {
+fn is_right(name: Str, ground: Ground, kept: Int? = none) -> Bool {
   size = ground.places.size
 
   // The machine may be busy, so a slow call is tried again.
@@ -52,7 +72,7 @@ fn is_right(name: Str, ground: Ground, kept: Int) -> Bool {
     apart = timed_map(ground.places, []).1 + timed_map([], ground.holes).1
     (map, elapsed) = timed_map(ground.places, ground.holes)
     Console.print("{name}: {map.triangles.size} triangles in {elapsed}, against {apart} apart")
-    if size == usual_size and checksum(map) != kept {
+    if size == usual_size and kept is some(sum) and checksum(map) != sum {
       Log.line("the map for {name} has the wrong triangles, with checksum {checksum(map)}")
       return false
     }
@@ -71,7 +91,7 @@ fn main() -> u8 {
   }
 
   strip = levee(size)
-  passed = [
+  var passed: List<Bool> = [
     is_right("the levee from north to south", strip, 482_533_899),
     is_right(
       "the levee from east to west",
@@ -79,6 +99,11 @@ fn main() -> u8 {
       427_119_078,
     ),
   ]
+
+  var rng = random.new(1)
+  for degrees in [0, 1, 90, rng.below(360), rng.below(360)] {
+    passed.push(is_right("roads at {degrees}°", some_roads(edit rng, size / 4).turned(degrees)))
+  }
 
   if passed.has(false) { 1 } else { 0 }
 }
