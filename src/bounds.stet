@@ -4,9 +4,17 @@ import ./point { Point }
 // The rectangle includes its edges.
 pub data Bounds { low: Point, high: Point }
 
-pub fn Bounds.between(a: Point, b: Point) -> Bounds {
-  Bounds { low: a, high: a }.union(Bounds { low: b, high: b })
+pub fn Bounds.of(point: Point) -> Bounds { Bounds { low: point, high: point } }
+pub fn Bounds.between(a: Point, b: Point) -> Bounds { Bounds.of(a).union(Bounds.of(b)) }
+
+// There has to be at least one item.
+pub fn Bounds.of_all<T>(items: [T], bounds_of: fn(T) -> Bounds) -> Bounds {
+  var all = bounds_of(items[0])
+  for item in items[1..] { all = all.union(bounds_of(item)) }
+  all
 }
+
+pub fn Bounds.size(self) -> Point { @high - @low }
 
 pub fn Bounds.union(self, other: Bounds) -> Bounds {
   Bounds {

@@ -46,7 +46,9 @@ fn Ring.is_met(self, side: Size) -> Bool {
     other => {
       if other == side or other == (side + 1) % @side_count() { return false }
       (c, d) = (@points[other], @points[other + 1])
-      is_on_side(c, a, b) or (separates(a, b, [c, d]) and separates(c, d, [a, b]))
+
+      // The side that leads to this one can't cross it, and is slow to judge exactly.
+      is_on_side(c, a, b) or (d != a and separates(a, b, [c, d]) and separates(c, d, [a, b]))
     },
   )
 }
@@ -74,7 +76,7 @@ fn enters(from: Point, to: Point, corners: [Point; 3]) -> Bool {
 }
 
 // A long, slanting triangle fills little of its own bounds, and this rules out the rest of them.
-fn may_enter(bounds: Bounds, corners: [Point; 3]) -> Bool {
+pub fn may_enter(bounds: Bounds, corners: [Point; 3]) -> Bool {
   if bounds.has(corners[0]) { return true }
   every_side(corners, (a, b) => turns_left(a, b, bounds.corner_left_of(a, b)))
 }

@@ -1,6 +1,7 @@
 // Drops the triangles that aren't over surveyed ground.
-import ./bounds { Bounds, BoundsTree }
+import ./bounds { Bounds }
 import ./delaunay { Triangle }
+import ./holes { Holes }
 import ./mesh { Mesh }
 import ./point { Point, is_farther_than }
 import ./problem { Problem }
@@ -8,7 +9,7 @@ import ./ring { Ring }
 import ./survey { Site }
 
 // The caller's limits on the ground, once they've been checked.
-pub type Trim { max_edge: F64?, boundary: Ring?, holes: List<Ring>, hole_bounds: BoundsTree }
+pub type Trim { max_edge: F64?, boundary: Ring?, holes: Holes }
 
 pub fn Trim.of(max_edge: F64?, boundary: [Point]?, holes: [List<Point>]) -> Trim fails Problem {
   claim fails :bad_max_edge(_) == (max_edge is some(length) and not (0.0 < length < F64.infinity()))
@@ -22,10 +23,8 @@ pub fn Trim.of(max_edge: F64?, boundary: [Point]?, holes: [List<Point>]) -> Trim
   }
 
   fence = if boundary is some(points) { some(Ring.of(points, :boundary)) } else { none }
-  var ponds = List.filled_by(holes.size, index => Ring.of(holes[index], :hole(index)))
-  ponds.sort_by(pond => pond.bounds().low.x)
-  hole_bounds = BoundsTree.of(ponds.map(pond => pond.bounds()))
-  Trim { max_edge, boundary: fence, holes: ponds, hole_bounds }
+  ponds = List.filled_by(holes.size, index => Ring.of(holes[index], :hole(index)))
+  Trim { max_edge, boundary: fence, holes: Holes.of(ponds) }
 }
 
 pub fn Trim.is_empty(self) -> Bool {
@@ -43,10 +42,7 @@ fn Trim.rules_out(self, corners: [Point; 3]) -> Bool {
   around = Bounds.between(corners[0], corners[1]).union(Bounds.between(corners[1], corners[2]))
   (@max_edge is some(length) and has_longer_side(corners, length))
     or (@boundary is some(ring) and ring.placing(corners, around) is not :inside)
-    or @hole_bounds.any(
-      bounds => bounds.meets(around),
-      hole => @holes[hole].placing(corners, around) is not :outside,
-    )
+    or @holes.share_area_with(corners, around)
 }
 
 fn has_longer_side(corners: [Point; 3], length: F64) -> Bool {
