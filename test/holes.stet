@@ -22,6 +22,22 @@ fn levee(size: Int) -> Ground {
   }
 }
 
+// A ditch that's 0.5 wide, with a point on each bank beside each point of its course.
+fn ditch(course: [Point]) -> List<Point> {
+  course + course.reversed().map(at => at + Point { x: 0.5, y: 0 })
+}
+
+// A square with 500 upright ditches that run its whole height.
+fn drained_field(size: Int) -> Ground {
+  var rng = random.new(1)
+  Ground {
+    places: scatter(edit rng, size, 5000, 5000),
+    holes: List.filled_by(500, i => {
+      ditch(List.filled_by(201, j => Point { x: 10.0 * F64(i), y: 25.0 * F64(j) }))
+    }),
+  }
+}
+
 // Two strips of any proportions that cross, with small holes of any proportions along them.
 fn some_roads(edit rng: random.Rng, size: Int) -> Ground {
   length = 10_000.0 + 40_000.0 * rng.float()
@@ -99,6 +115,16 @@ fn main() -> u8 {
       427_119_078,
     ),
   ]
+
+  field = drained_field(size)
+  for (degrees, kept) in [
+    (0, 793_778_211),
+    (30, 924_493_323),
+    (45, 899_277_053),
+    (90, 193_424_499),
+  ] {
+    passed.push(is_right("the drained field at {degrees}°", field.turned(degrees), kept))
+  }
 
   var rng = random.new(1)
   for degrees in [0, 1, 90, rng.below(360), rng.below(360)] {
