@@ -53,6 +53,25 @@ fn some_roads(edit rng: random.Rng, size: Int) -> Ground {
   Ground { places: one.places + other.places, holes: one.holes + other.holes }
 }
 
+// Two sets of ditches that cross at any angle. Each has its own place and length, and wanders a
+// little. Some have few points, and so have long sides.
+fn some_drains(edit rng: random.Rng, size: Int) -> Ground {
+  var holes = List<List<Point>>()
+  for degrees in [0, rng.below(180)] {
+    courses = scatter(edit rng, 200, 5000, 2500).map(start => {
+      (length, points) = (1000.0 + 3000.0 * rng.float(), 2 + rng.below(100))
+      List.filled_by(points, i => {
+        start + Point { x: rng.float() - 2500.0, y: length * F64(i) / F64(points - 1) - 2500.0 }
+      })
+    })
+
+    holes.append(Ground { places: [], holes: courses.map(ditch) }.turned(degrees).holes)
+  }
+
+  places = scatter(edit rng, size, 5000, 5000).map(at => at - Point { x: 2500, y: 2500 })
+  Ground { places, holes }
+}
+
 fn Ground.turned(self, degrees: Int) -> Ground {
   (sin, cos) = (F64(degrees).to_radians().sin(), F64(degrees).to_radians().cos())
   @moved(at => Point { x: at.x * cos - at.y * sin, y: at.x * sin + at.y * cos })
@@ -129,6 +148,10 @@ fn main() -> u8 {
   var rng = random.new(1)
   for degrees in [0, 1, 90, rng.below(360), rng.below(360)] {
     passed.push(is_right("roads at {degrees}°", some_roads(edit rng, size / 4).turned(degrees)))
+  }
+
+  for degrees in [0, 1, 45, rng.below(360), rng.below(360)] {
+    passed.push(is_right("drains at {degrees}°", some_drains(edit rng, size / 4).turned(degrees)))
   }
 
   if passed.has(false) { 1 } else { 0 }
