@@ -126,7 +126,9 @@ Trimming only takes whole triangles away, and a line stops where it meets one th
 - **`cut_off`** has the positions in `sites`, in rising order, of those that had triangles and lost them all. They still count as `used`, but `:measured` levels leave their readings out.
 - **`map.outline()`** gives closed polylines around any map's triangles, with the drawn ground on their left, so they run clockwise around a gap. Pieces that meet only at corners have separate ones. It's worked out on each call.
 
-With a 5,000-point fence and 50 ponds, 200,000 points and their outline take about a second. A walked fence's length hardly matters, since a triangle is only compared with the sides whose upright rectangles reach it. But long, slanting sides are slow: 200 that each span the whole survey take 4 seconds, and 5,000 take over a minute.
+With a 5,000-point fence and 50 ponds, 200,000 points and their outline take about a second. A walked fence's length hardly matters, since a triangle is only compared with the sides whose upright rectangles reach it. But a ring with many long, slanting sides is slow: 200 that each span the whole survey take 4 seconds, and 5,000 take over a minute.
+
+Holes take about as long at any angle. With 10,000 small ones or 500 fairly straight ditches, 200,000 points take under a second. Long holes that bend around one another are slower, such as 200 nested V shapes, which take 3 seconds.
 
 ## Turning a code into none
 Copy the records into a type whose reading is optional, and has no `or`.
@@ -209,3 +211,5 @@ These are proved for one sample type, with the same records in both calls.
 - Each polyline of an outline keeps to one piece of ground, for random choices of triangles (tests/outline.tests).
 - Surveys of 100,000 points in five layouts give the lines of a known slope, and one gives them again from a list of 100,000 levels (test/large.stet).
 - Surveys of 200,000 points are trimmed by a 5,000-point fence and 50 ponds in under 10 seconds, with no vertex outside the fence or in a pond (test/fenced.stet).
+- Surveys of 200,000 points are trimmed by 10,000 small holes, or by 500 ditches, in under 2 seconds at each of several angles. Those and some random layouts take less than three times as long as their records and holes do apart (test/holes.stet).
+- Grouping the holes for speed loses none, by comparison with trying each one, including thin, slanting ones at extreme scales (src/holes.tests).

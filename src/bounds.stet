@@ -15,6 +15,7 @@ pub fn Bounds.of_all<T>(items: [T], bounds_of: fn(T) -> Bounds) -> Bounds {
 }
 
 pub fn Bounds.size(self) -> Point { @high - @low }
+pub fn Bounds.shorter_side(self) -> F64 { min(@size().x, @size().y) }
 
 pub fn Bounds.union(self, other: Bounds) -> Bounds {
   Bounds {

@@ -62,6 +62,12 @@ pub fn is_farther_than(a: Point, b: Point, length: F64) -> Bool {
   whole[1].minus(whole[0]).square().compare(whole[2].square()) > 0
 }
 
+// Returns two numbers that the exact cross product is between, unless it overflows.
+pub fn cross_range(u: Point, v: Point) -> (F64, F64) {
+  error = rounding_error * cross_size(u, v)
+  (cross(u, v) - error, cross(u, v) + error)
+}
+
 fn cross(u: Point, v: Point) -> F64 { u.x * v.y - u.y * v.x }
 fn square(u: Point) -> F64 { u.x * u.x + u.y * u.y }
 

@@ -7,7 +7,7 @@ import ./problem { Problem, RingName }
 
 // Side i runs from point i to the next, and the last point repeats the first. No two sides meet,
 // except where one leads on to the next.
-pub type Ring { points: List<Point>, sides: BoundsTree }
+pub type Ring { pub readonly points: List<Point>, sides: BoundsTree }
 
 pub fn Ring.of(given: [Point], name: RingName) -> Ring fails Problem {
   if given.find_where(point => not (point.x.is_finite() and point.y.is_finite())) is some(index) {
@@ -76,7 +76,7 @@ fn enters(from: Point, to: Point, corners: [Point; 3]) -> Bool {
 }
 
 // A long, slanting triangle fills little of its own bounds, and this rules out the rest of them.
-pub fn may_enter(bounds: Bounds, corners: [Point; 3]) -> Bool {
+pub inline fn may_enter(bounds: Bounds, corners: [Point; 3]) -> Bool {
   if bounds.has(corners[0]) { return true }
   every_side(corners, (a, b) => turns_left(a, b, bounds.corner_left_of(a, b)))
 }
