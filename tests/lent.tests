@@ -1,7 +1,7 @@
 // A record that lends its fields is drawn from any module that can use its type.
 import contours { Problem, Spacing, Span }
-import ./hill { is_wedge, outcome }
-import ./soil { Open }
+import ./hill { is_wedge, outcome, wedge }
+import ./soil { Keyed, Noted, Open }
 
 test "a record with private fields is drawn from another module" {
   expect is_wedge(contours.draw(soil.private_wedge(), "ph", :step(1)), [6])
@@ -13,6 +13,17 @@ test "a private field's limits count in another module" {
 
   problem = Problem.bad_levels([15])
   expect contours.draw(soil.limited_wedge(), "ph", :levels([6, 15])) fails problem
+}
+
+test "a record is drawn if a format skips one of its fields" {
+  records = wedge.map(((x, y, ph)) => Noted { x, y, ph })
+  expect is_wedge(contours.draw(records, "ph", :step(1)), [6])
+}
+
+test "a record with a secret is drawn, and the secret can't be" {
+  records = wedge.map(((x, y, ph)) => Keyed { x, y, ph, key: [1, 2] })
+  expect is_wedge(contours.draw(records, "ph", :step(1)), [6])
+  expect contours.draw(records, "key") fails :no_such_field("key")
 }
 
 type Ph = F64 where 0.0 <= it <= 14.0

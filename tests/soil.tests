@@ -1,5 +1,6 @@
 // Record types that lend their fields, for lent.tests to draw from another module.
 import contours
+import json { Json }
 import ./hill { wedge }
 
 pub type Private { x: F64, y: F64, ph: F64 }
@@ -17,6 +18,13 @@ pub type Limited { x: F64, y: F64, ph: Ph }
 pub Limited is contours.Field { may read }
 
 pub fn limited_wedge() -> List<Limited> { wedge.map(((x, y, ph)) => Limited { x, y, ph }) }
+
+pub data Noted { x: F64, y: F64, ph: F64, note: Text = "" }
+Noted is Json { skip note }
+pub Noted is contours.Field { may read }
+
+pub data Keyed { x: F64, y: F64, ph: F64, key: secret [u8; 2] }
+pub Keyed is contours.Field { may read; skip key }
 
 data Visit { day: Int = 0 }
 type Weather = dry | wet
