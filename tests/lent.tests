@@ -1,7 +1,7 @@
 // A record that lends its fields is drawn from any module that can use its type.
 import contours { Problem, Spacing, Span }
 import ./hill { is_wedge, outcome, wedge }
-import ./soil { Keyed, Noted, Open }
+import ./soil { Guarded, Keyed, Noted, Open }
 
 test "a record with private fields is drawn from another module" {
   expect is_wedge(contours.draw(soil.private_wedge(), "ph", :step(1)), [6])
@@ -52,6 +52,23 @@ test "hiding a record's fields changes neither its map nor its refusal" (
         == outcome(() => contours.draw(unclear, name, spacing, over))
       expect outcome(() => contours.draw(soil.hide(coded), name, spacing, over))
         == outcome(() => contours.draw(coded, name, spacing, over))
+    }
+  }
+}
+
+test "skipped and secret fields change neither a map nor a refusal" (
+  records: List<Open<Ph?>>,
+  over: Span,
+) {
+  guarded = records.map(record => {
+    Guarded { x: record.x, y: record.y, ph: record.ph, depth: record.depth }
+  })
+
+  // To a caller, a secret number is no field at all.
+  for name in ["ph", "depth", "pin"] {
+    for spacing in [Spacing.at_most(4), :levels([6, 31])] {
+      expect outcome(() => contours.draw(guarded, name, spacing, over))
+        == outcome(() => contours.draw(records, name, spacing, over))
     }
   }
 }

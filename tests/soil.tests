@@ -48,3 +48,18 @@ pub fn hide<T: Copy>(records: [Open<T>]) -> List<Hidden<T>> {
     weather: :dry,
   })
 }
+
+// This has secrets of several kinds, and a format skips its readings as well as its note.
+pub data Guarded {
+  x: i8,
+  y: i8,
+  ph: Ph? = none,
+  depth: u8 = 0,
+  note: Text = "",
+  key: secret [u8; 2] = [0; 2],
+  pin: secret u32 = 0,
+  owner: Keyed? = none,
+} where depth <= 30
+
+Guarded is Json { skip ph, depth, note, key, pin, owner }
+pub Guarded is contours.Field { may read; skip key, pin }
