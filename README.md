@@ -52,13 +52,36 @@ demo/main.stet reads a soil survey from CSV and prints a picture of it:
 
 The result has `contours` (each a `level` and its `lines`), `used`, `skipped`, the `declared_range`, the `sites` and `triangles` that the lines were drawn over, and the sites that trimming `cut_off`. A line has `points` and `is_closed`. Higher readings are on its left, and a closed one ends by repeating its first point. Unless you trim the map, lines reach to the points' convex hull, where long, thin triangles can bend them or carry them along the border, as on a grid that's turned from the axes.
 
-- **Fields.** A reading or a coordinate can be a float, an integer or a Decimal, refined, distinct or optional. The record's other fields can be anything. A `data` record needs nothing more. One that's declared with `type` has private fields, so it has to say `pub Sample is contours.Field { may read }`. Any module that can use the type can then draw it, so long as the distinct and Decimal types in its fields are `pub` too. Without `pub` on that line, only its own module can.
+- **Fields.** A reading or a coordinate can be a float, an integer or a Decimal, refined, distinct or optional. The record's other fields can be anything. A `data` record needs nothing more, unless a field is skipped or secret. Those, and a record with private fields, need a line that's shown below.
 - **Absence.** A record is skipped if its reading or a coordinate is none or NaN. Otherwise an infinite one is refused. A code such as -999 counts as a reading, so change it to none first, as shown below.
 - **The declared range** is made of the plain bounds, such as `0.0 <= it <= 14.0`, on the field's type and on that field in the record's own `where`, and the limits of an integer type such as u8. Other conditions, such as `it.abs() <= 90.0`, aren't part of it. `:declared` is refused if the field's type has one of those, if one in the record's `where` names the field, or if the range lacks an end. So write `where moisture <= 100, depth <= 30` with a comma and not `and`, and put an optional field's bounds on the type inside it. A `claim` below a record usually can't be seen at all, so put a limit in a `where`.
 - **Being finite.** A condition that's just `it.is_finite()`, or just `ph.is_finite()` for the field ph in the record's `where`, counts as if it weren't there, for every spacing and span. That's the only one that does. A longer condition with it inside, such as `it.is_finite() and it >= 0.0`, isn't a plain bound, so write those two with a comma.
 - **A gap.** If one of those other conditions has the word `or`, as `it == -999.0 or 0.0 <= it <= 14.0` does, `:measured` and a list are refused too, whatever the readings are. A gap that's written some other way, such as `it is -999 | 0..=14` or in a function that the condition calls, isn't seen, and `:measured` or a list may put levels in it.
 
 A million points take 2 to 7 seconds and up to 700 MB.
+
+## Private, skipped and secret fields
+Stet only lets a package read such a record if the type's own module says so.
+
+```stet
+import json { Json }
+import survey/contours
+
+// A record that's declared with `type` has private fields.
+pub type Core { x: F64, y: F64, ph: F64 }
+pub Core is contours.Field { may read }
+
+// The same line does for a record with a field that a format skips.
+pub data Sample { x: F64, y: F64, ph: F64, note: Text = "" }
+Sample is Json { skip note }
+pub Sample is contours.Field { may read }
+
+// Each secret has to be skipped, and Stet only accepts that with `has_secret = true`.
+pub data Signed { x: F64, y: F64, ph: F64, key: secret [u8; 2] }
+pub Signed is contours.Field { may read; skip key; has_secret = true }
+```
+
+Any module that can use the type can then draw it, with its limits, so long as the distinct and Decimal types in its fields are `pub` too. The line needs its `pub` for that, if the record has private fields. Naming a field that the line skips is refused as `:no_such_field`.
 
 ## Listing your own levels
 Lime goes on below pH 5.8, and iron runs short above 7.3.

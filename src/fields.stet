@@ -23,8 +23,13 @@ data Column { declaration: Declaration, values: List<F64?> }
 // private fields lends them by saying `pub Sample is contours.Field { may read }`.
 pub trait Field reads {
   // Returns none for a type that isn't numeric.
-  declaration() -> Declaration? uses nothing
-  number(self) -> F64? uses nothing
+  declaration() -> Declaration? uses nothing { none }
+  number(self) -> F64? uses nothing { none }
+
+  // A line that skips a secret has to set this, though nothing reads it. Stet refuses a `skip` if
+  // `every other type` answers for the line, and setting this replaces that block. A block for
+  // `every record` would do too, but it would refuse a record that holds one of a private type.
+  const has_secret: Bool = false
 }
 
 fn column<R: record of Field>(records: [R], name: Str) -> Column fails Problem {
@@ -152,8 +157,7 @@ every wrapper of Field is Field {
 }
 
 every other type is Field {
-  fn declaration() -> Declaration? { none }
-  fn number(self) -> F64? { none }
+  has_secret = false
 }
 
 // A narrow integer type declares a range by itself. The limits of the widest ones say nothing about

@@ -24,7 +24,12 @@ Noted is Json { skip note }
 pub Noted is contours.Field { may read }
 
 pub data Keyed { x: F64, y: F64, ph: F64, key: secret [u8; 2] }
-pub Keyed is contours.Field { may read; skip key }
+
+pub Keyed is contours.Field {
+  may read
+  skip key
+  has_secret = true
+}
 
 data Visit { day: Int = 0 }
 type Weather = dry | wet
@@ -62,4 +67,9 @@ pub data Guarded {
 } where depth <= 30
 
 Guarded is Json { skip ph, depth, note, key, pin, owner }
-pub Guarded is contours.Field { may read; skip key, pin }
+
+pub Guarded is contours.Field {
+  may read
+  skip key, pin
+  has_secret = true
+}
