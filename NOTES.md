@@ -35,9 +35,9 @@ There are none.
 - A mean is taken of the decimals that the readings print as, so 6.1 and 6.3 give exactly the level 6.2.
 - A peak that only just reaches a level gets no line. A ridge that does gets one that runs out and back.
 - Where four places are on one circle, as in a grid, either diagonal may be used, but the same places always give the same one.
-- Levels are multiples of the decimal that the step prints as, so three steps of 0.1 are 0.3, but three of 1.0 / 3.0 are 0.9999999999999999.
+- Levels are multiples of the decimal that the step prints as, so three steps of 0.1 are 0.3, but three of 1.0 / 3.0 are 0.9999999999999999. Once the step's digits times the number of steps from zero don't fit in an Int, the floats are multiplied instead, and the last digit may differ. So 2,700 steps of 1.0 / 3.0 are 899.9999999999999, but 3,000 are 1000.
 - A step is refused if the range reaches more than 10^15 steps from zero, or the step is below the smallest normal float. Those refusals, and those of a bad step or an unbounded range, come before any about `max_levels`, even one below 1.
-- The limits of Int and i128, and the upper limit of u64, aren't part of a declared range.
+- The limits of Int and i128, and the upper limit of u64, aren't part of a declared range. Those of a Size are, so it runs from 0 to 2^56, and by default `:declared` gives it the levels 0, 1e16 and so on to 7e16.
 - A bound with more digits than a float keeps becomes an open end, at the nearest float.
 - If several conditions can't be read, a refusal names the last that has an `or`. If none has, it names the last.
 - The word `or` and a field's name are looked for in a condition's text, so they count inside a string too, but not in a comment or the condition's message.

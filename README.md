@@ -53,7 +53,7 @@ demo/main.stet reads a soil survey from CSV and prints a picture of it:
 The result has `contours` (each a `level` and its `lines`), `used`, `skipped`, the `declared_range`, the `sites` and `triangles` that the lines were drawn over, and the sites that trimming `cut_off`. A line has `points` and `is_closed`. Higher readings are on its left, and a closed one ends by repeating its first point. Unless you trim the map, lines reach to the points' convex hull, where long, thin triangles can bend them or carry them along the border, as on a grid that's turned from the axes.
 
 - **Fields.** A reading or a coordinate can be a float, an integer or a Decimal, refined, distinct or optional. The record's other fields can be anything. A `data` record needs nothing more, unless a field is skipped or secret. Those, and a record with private fields, need a line that's shown below.
-- **Absence.** A record is skipped if its reading or a coordinate is none or NaN. Otherwise an infinite one is refused. A code such as -999 counts as a reading, so change it to none first, as shown below.
+- **Absence.** A record is skipped if its reading or a coordinate is none or NaN. Otherwise an infinite one is refused. A code such as -999 counts as a reading, so change it to none first, as shown below. In a coordinate it counts as a place, and lines run out toward it. That isn't refused even if the coordinate's type has an `or`, since only the reading's conditions are looked at.
 - **The declared range** is made of the plain bounds, such as `0.0 <= it <= 14.0`, on the field's type and on that field in the record's own `where`, and the limits of an integer type such as u8. Other conditions, such as `it.abs() <= 90.0`, aren't part of it. `:declared` is refused if the field's type has one of those, if one in the record's `where` names the field, or if the range lacks an end. So write `where moisture <= 100, depth <= 30` with a comma and not `and`, and put an optional field's bounds on the type inside it. A `claim` below a record usually can't be seen at all, so put a limit in a `where`.
 - **Being finite.** A condition that's just `it.is_finite()`, or just `ph.is_finite()` for the field ph in the record's `where`, counts as if it weren't there, for every spacing and span. That's the only one that does. A longer condition with it inside, such as `it.is_finite() and it >= 0.0`, isn't a plain bound, so write those two with a comma.
 - **A gap.** If one of those other conditions has the word `or`, as `it == -999.0 or 0.0 <= it <= 14.0` does, `:measured` and a list are refused too, whatever the readings are. A gap that's written some other way, such as `it is -999 | 0..=14` or in a function that the condition calls, isn't seen, and `:measured` or a list may put levels in it.
@@ -223,6 +223,7 @@ These are proved for one sample type, with the same records in both calls.
 - The levels are all of the round ones described above, by comparison with whole-number arithmetic.
 - `over` and `max_levels` make no difference to a list, and each refusal of one names the right numbers (tests/listed.tests). Its lines match contouring each triangle separately (tests/ground.tests).
 - A step is drawn with a limit of exactly its number of levels, and refused with one less (tests/limit.tests). The refusal doesn't make the levels, even if there are 10^15 of them.
+- A record with private, skipped or secret fields gives the same map or refusal from another module as a plain one does (tests/lent.tests).
 - A limit is kept or refused in each of some 20 ways of writing one (tests/declared.tests).
 - The same figures give the same map in an F64, an F32 or a Decimal (tests/ties.tests).
 - Records at one place give it the float that's nearest to their mean, by comparison with whole-number arithmetic.
