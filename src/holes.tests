@@ -1,4 +1,3 @@
-import arrays
 import random
 import ./point { turns_left }
 
@@ -26,6 +25,10 @@ fn some_shapes(edit rng: random.Rng, count: Int) -> List<[Point; 3]> {
   shapes
 }
 
+fn moved(point: Point, offset: F64, power: Int) -> Point {
+  Point { x: (point.x + offset).ldexp(power), y: (point.y - offset).ldexp(power) }
+}
+
 type Few = Int where 0 <= it <= 12
 
 // The moves are exact. They make rounding as large as a hole is thick, or make products underflow,
@@ -33,10 +36,9 @@ type Few = Int where 0 <= it <= 12
 test "the groups find a hole just when trying each one does, at any scale" (seed: Int, count: Few) {
   var rng = random.new(seed)
   (offset, power) = each((0.0, 0), (8e15, 0), (0.0, -1073), (0.0, -540), (0.0, 1018))
-  shapes = some_shapes(edit rng, count + 20).map(shape => arrays.map(shape, point => Point {
-    x: (point.x + offset).ldexp(power),
-    y: (point.y - offset).ldexp(power),
-  }))
+  shapes = some_shapes(edit rng, count + 20).map(([a, b, c]) => {
+    [moved(a, offset, power), moved(b, offset, power), moved(c, offset, power)]
+  })
 
   rings = shapes[..count].map(shape => Ring.of(shape, :boundary))
   holes = Holes.of(rings)
