@@ -96,3 +96,9 @@ test "a limit that a float prints exactly can itself be a level" {
   expect levels<Holding<RoundTally>>(step: 5e18) == [0.0, 5e18, 1e19]
   expect levels<Holding<Trace>>(step: 2.5e-30) == [-2.5e-30, 0.0]
 }
+
+test "a Size declares a range from 0 to 2^56" {
+  map = contours.draw(List<Holding<Size>>(), "moisture", over: :declared)
+  expect map.contours.map(contour => contour.level)
+    == [0.0, 1e16, 2e16, 3e16, 4e16, 5e16, 6e16, 7e16]
+}

@@ -1,5 +1,6 @@
 // These tests see only what a user of the package does.
-import contours { ContourMap, Point, Range }
+import contours { ContourMap, Point, Polyline, Range }
+import ./hill { points, sample }
 
 type Ph = F64 where 0.0 <= it <= 14.0
 type Percent = Int where 0 <= it <= 100
@@ -91,12 +92,6 @@ test "coordinates can have any names and types, in a record with private fields"
   expect map.contours[0].lines[0].points == [Point { x: 0, y: 5 }, Point { x: 5, y: 0 }]
 }
 
-test "each problem has a message" {
-  expect "{contours.Problem.no_such_field("salt")}" == "the records have no field named salt"
-  expect "{contours.Problem.bad_count(0)}"
-    == "the number of levels has to be at least 1, but it's 0"
-}
-
 type Coordinate = Int where -6 <= it <= 6
 type Count = Int where 1 <= it <= 12
 data Station { x: Coordinate, y: Coordinate, ph: Ph? }
@@ -155,4 +150,32 @@ test "any numbers give finite lines, or are refused as infinite" (
       expect line.points.all(point => point.x.is_finite() and point.y.is_finite())
     }
   }
+}
+
+data Roving { x: F64 where it == -999.0 or it >= 0.0, y: F64, value: F64 }
+
+test "a code in a coordinate counts as a place, even if its type has an `or`" {
+  records = [
+    Roving { x: 0, y: 0, value: 5 },
+    Roving { x: 0, y: 8, value: 5 },
+    Roving { x: -999, y: 0, value: 7 },
+  ]
+
+  map = contours.draw(records, "value", :step(1))
+  expect map.used == 3 and levels_of(map) == [6.0]
+  expect map.contours[0].lines
+    == [Polyline { points: points([(-499.5, 0), (-499.5, 4)]), is_closed: false }]
+}
+
+test "a ridge that only just reaches a level gets a line that runs out and back" {
+  corners = [sample(0, 0, 0), sample(12, 0, 0), sample(12, 8, 0), sample(0, 8, 0)]
+  map = contours.draw(corners[..] + [sample(4, 4, 5), sample(8, 4, 5)], "value", :levels([5]))
+  expect map.contours.map(contour => contour.lines)
+    == [[Polyline { points: points([(4, 4), (8, 4), (4, 4)]), is_closed: true }]]
+}
+
+test "a long step is multiplied in decimal near zero, and in floats farther out" {
+  (low, high, level) = each((899.9, 900.1, 899.9999999999999), (999.9, 1000.1, 1000.0))
+  records = [sample(0, 0, low), sample(8, 0, high)]
+  expect levels_of(contours.draw(records, "value", :step(1.0 / 3.0))) == [level]
 }

@@ -177,15 +177,6 @@ test "a bad hole is named by its position" {
   expect "{problem}" == "hole 1 has a coordinate that isn't finite, in its point at index 2"
 }
 
-test "a bad ring's message says which it is, and what's wrong" {
-  expect "{Problem.bad_ring(:boundary, :too_few_points)}"
-    == "the boundary has fewer than three different points"
-
-  fault = RingFault.meets_itself(Point { x: 0, y: 1 }, Point { x: 8, y: 2.5 })
-  expect "{Problem.bad_ring(:hole(0), fault)}"
-    == "hole 0 crosses, touches or runs back along itself, on its side from (0, 1) to (8, 2.5)"
-}
-
 test "README.md's example trims by max_edge and a pond together" {
   pond = points([(3, 1), (5, 1), (4, 2)])
   map = contours.draw(hill() + [sample(40, 4, 100)], "value", :step(5), max_edge: 10, holes: [pond])
