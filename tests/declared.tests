@@ -2,17 +2,16 @@
 // the types below, and not by the map's own `declared_range`.
 import contours { Field }
 import json { Json }
+import ./helpers { Sample, levels_of }
 
 fn levels<R: record of Field>(reading: Str = "moisture", step: F64 = 50) -> List<F64> {
-  contours.draw(List<R>(), reading, :step(step), over: :declared).contours
-    .map(contour => contour.level)
+  levels_of(contours.draw(List<R>(), reading, :step(step), over: :declared))
 }
 
 const saturated = 100
 type Percent = u8 where it <= saturated
 type Wetness = distinct Percent
 
-data Holding<T> { x: F64, y: F64, moisture: T }
 data OnField { x: F64, y: F64, moisture: u8 where it <= 100 }
 data Listed { x: F64, y: F64, moisture: u8, depth: u8 } where moisture <= 100, depth <= 30
 data Backward { x: F64, y: F64, moisture: u8 } where 150 > moisture
@@ -20,9 +19,9 @@ data Twice { x: F64, y: F64, moisture: u8 where it <= 200 } where moisture <= 10
 
 test "a plain limit is kept, wherever it's written" {
   expected = [0.0, 50.0, 100.0]
-  expect levels<Holding<Percent>>() == expected
-  expect levels<Holding<Wetness?>>() == expected
-  expect levels<Holding<Box<Percent>>>() == expected
+  expect levels<Sample<Percent>>("value") == expected
+  expect levels<Sample<Wetness?>>("value") == expected
+  expect levels<Sample<Box<Percent>>>("value") == expected
   expect levels<OnField>() == expected
   expect levels<Listed>() == expected
   expect levels<Backward>() == expected
@@ -65,8 +64,7 @@ test "a reading with such a condition can still be contoured over what was measu
     Joined { x: 1, y: 0, moisture: 100, depth: 1 },
   ]
 
-  expect contours.draw(records, "moisture", :step(50)).contours.map(contour => contour.level)
-    == [50.0]
+  expect levels_of(contours.draw(records, "moisture", :step(50))) == [50.0]
 }
 
 data Neighbors { x: F64, y: F64, size: Percent, size_2: u8, oversize: u8, label: Text }
@@ -82,9 +80,9 @@ type Tally = u64 where it <= 9_999_999_999_999_999_999
 type Debt = i128 where -99_999_999_999_999_999_999 <= it <= 0
 
 test "a limit that rounds outward as a float doesn't let in the level beyond it" {
-  expect levels<Holding<Price>>(step: 5e15) == [0.0, 5e15]
-  expect levels<Holding<Tally>>(step: 5e18) == [0.0, 5e18]
-  expect levels<Holding<Debt>>(step: 5e19) == [-5e19, 0.0]
+  expect levels<Sample<Price>>("value", step: 5e15) == [0.0, 5e15]
+  expect levels<Sample<Tally>>("value", step: 5e18) == [0.0, 5e18]
+  expect levels<Sample<Debt>>("value", step: 5e19) == [-5e19, 0.0]
 }
 
 type Fee = Cents where 0.10 <= it <= 0.30
@@ -92,13 +90,12 @@ type RoundTally = u64 where it <= 10_000_000_000_000_000_000
 type Trace = F64 where -2.50e-30 <= it <= 0.0
 
 test "a limit that a float prints exactly can itself be a level" {
-  expect levels<Holding<Fee>>(step: 0.1) == [0.1, 0.2, 0.3]
-  expect levels<Holding<RoundTally>>(step: 5e18) == [0.0, 5e18, 1e19]
-  expect levels<Holding<Trace>>(step: 2.5e-30) == [-2.5e-30, 0.0]
+  expect levels<Sample<Fee>>("value", step: 0.1) == [0.1, 0.2, 0.3]
+  expect levels<Sample<RoundTally>>("value", step: 5e18) == [0.0, 5e18, 1e19]
+  expect levels<Sample<Trace>>("value", step: 2.5e-30) == [-2.5e-30, 0.0]
 }
 
 test "a Size declares a range from 0 to 2^56" {
-  map = contours.draw(List<Holding<Size>>(), "moisture", over: :declared)
-  expect map.contours.map(contour => contour.level)
-    == [0.0, 1e16, 2e16, 3e16, 4e16, 5e16, 6e16, 7e16]
+  map = contours.draw(List<Sample<Size>>(), "value", over: :declared)
+  expect levels_of(map) == [0.0, 1e16, 2e16, 3e16, 4e16, 5e16, 6e16, 7e16]
 }

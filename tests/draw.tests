@@ -1,12 +1,12 @@
 // These tests see only what a user of the package does.
 import contours { ContourMap, Point, Polyline, Range }
-import ./hill { points, sample }
+import ./helpers { Sample, levels_of, points, sample }
 
 type Ph = F64 where 0.0 <= it <= 14.0
 type Percent = Int where 0 <= it <= 100
 type Tilt = F64 where it.abs() <= 90.0
 
-data Sample {
+data Soil {
   x: F64,
   y: F64,
   label: Text = "",
@@ -16,16 +16,14 @@ data Sample {
   tilt: Tilt? = none,
 }
 
-fn plot() -> List<Sample> {
+fn plot() -> List<Soil> {
   [
-    Sample { x: 0, y: 0, ph: 5.0, moisture: 10, height: 1.0, tilt: -20.0 },
-    Sample { x: 8, y: 0, ph: 7.0, moisture: 10, height: 2.0, tilt: 30.0 },
-    Sample { x: 0, y: 8, ph: 5.0, moisture: 50, height: 3.0, tilt: 5.0 },
-    Sample { x: 8, y: 8, moisture: 50 },
+    Soil { x: 0, y: 0, ph: 5.0, moisture: 10, height: 1.0, tilt: -20.0 },
+    Soil { x: 8, y: 0, ph: 7.0, moisture: 10, height: 2.0, tilt: 30.0 },
+    Soil { x: 0, y: 8, ph: 5.0, moisture: 50, height: 3.0, tilt: 5.0 },
+    Soil { x: 8, y: 8, moisture: 50 },
   ]
 }
-
-fn levels_of(map: ContourMap) -> List<F64> { map.contours.map(contour => contour.level) }
 
 test "the named reading is contoured over the points that have it" {
   map = contours.draw(plot(), "ph", :step(0.5))
@@ -129,10 +127,8 @@ test "neither skipped records nor their order affect the lines" (stations: List<
     == ContourMap { ..map, skipped: 0 }
 }
 
-data Anything { x: F64, y: F64, value: F64 }
-
 test "any numbers give finite lines, or are refused as infinite" (
-  records: [Anything; 6],
+  records: [Sample<F64>; 6],
   count: Count,
 ) {
   is_infinite = records.any(record => {

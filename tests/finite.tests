@@ -1,48 +1,47 @@
 // A condition that only says that the reading is finite counts as if it weren't there.
 import contours { Field, Problem, Spacing, Span }
-import ./hill { is_wedge, levels_of, outcome, wedge }
+import ./helpers { Sample, is_wedge, levels_of, outcome, wedge }
 
 type Finite = F64 where it.is_finite()
-data Station<T> { x: F64, y: F64, v: T }
-data Checked { x: F64, y: F64, v: F64 } where x.is_finite(), y.is_finite(), v.is_finite()
+data Checked { x: F64, y: F64, value: F64 } where x.is_finite(), y.is_finite(), value.is_finite()
 
 fn expect_no_limit<R: record of Field>(records: [R]) {
-  expect is_wedge(contours.draw(records, "v", :levels([6, 50])), [6, 50])
+  expect is_wedge(contours.draw(records, "value", :levels([6, 50])), [6, 50])
 
-  empty = contours.draw(records[..0], "v", :levels([6, 50]))
+  empty = contours.draw(records[..0], "value", :levels([6, 50]))
   expect levels_of(empty) == [6.0, 50.0] and empty.contours.all(contour => contour.lines.is_empty())
-  expect contours.draw(records, "v", :step(1), :declared) fails :unbounded_range
+  expect contours.draw(records, "value", :step(1), :declared) fails :unbounded_range
 }
 
 test "a finite reading has no limit, wherever that's written" {
-  expect_no_limit(wedge.map(((x, y, v)) => Station<Finite> { x, y, v }))
-  expect_no_limit(wedge.map(((x, y, v)) => Checked { x, y, v }))
+  expect_no_limit(wedge.map(((x, y, value)) => Sample<Finite> { x, y, value }))
+  expect_no_limit(wedge.map(((x, y, value)) => Checked { x, y, value }))
 }
 
 type Ph = F64 where it.is_finite(), 0.0 <= it <= 14.0
 
 test "the bounds beside it are kept" {
-  records = wedge.map(((x, y, v)) => Station<Ph?> { x, y, v: Ph(v) })
-  expect is_wedge(contours.draw(records, "v", :step(6), :declared), [0, 6, 12])
-  expect is_wedge(contours.draw(records, "v", :levels([6, 9])), [6, 9])
+  records = wedge.map(((x, y, value)) => Sample<Ph?> { x, y, value: Ph(value) })
+  expect is_wedge(contours.draw(records, "value", :step(6), :declared), [0, 6, 12])
+  expect is_wedge(contours.draw(records, "value", :levels([6, 9])), [6, 9])
 
   problem = Problem.bad_levels([15])
-  expect contours.draw(records, "v", :levels([6, 15])) fails problem
+  expect contours.draw(records, "value", :levels([6, 15])) fails problem
 }
 
 type Joined = F64 where it.is_finite() and it.abs() <= 90.0
 type Beside = F64 where it.abs() <= 90.0, it.is_finite()
 
 test "a longer condition with it inside still can't be read" {
-  records = wedge.map(((x, y, v)) => Station<Joined> { x, y, v })
+  records = wedge.map(((x, y, value)) => Sample<Joined> { x, y, value })
   problem = Problem.unclear_levels([100], "it.is_finite() and it.abs() <= 90.0")
-  expect contours.draw(records, "v", :levels([6, 100])) fails problem
+  expect contours.draw(records, "value", :levels([6, 100])) fails problem
 }
 
 test "a condition beside it that can't be read is the one that's named" {
-  records = wedge.map(((x, y, v)) => Station<Beside> { x, y, v })
+  records = wedge.map(((x, y, value)) => Sample<Beside> { x, y, value })
   problem = Problem.unclear_levels([100], "it.abs() <= 90.0")
-  expect contours.draw(records, "v", :levels([6, 100])) fails problem
+  expect contours.draw(records, "value", :levels([6, 100])) fails problem
 }
 
 type Coded = F64 where it == -999.0 or it >= 0.0

@@ -3,7 +3,7 @@
 // so rings often pass through sites and along sides, and no true area is too small to see.
 import contours { ContourMap, Point, Site, Spacing, Span, Triangle }
 import random
-import ./hill { levels_of }
+import ./helpers { levels_of }
 import ./lines { expect_every_piece_once, expect_unbroken, turn }
 
 data Station { x: F64, y: F64, height: F64 where 0.0 <= it <= 40.0 }
@@ -86,13 +86,13 @@ fn some_limits(edit rng: random.Rng) -> Limits {
   var limits = Limits { max_edge: none, boundary: none, holes: [] }
   if rng.below(2) == 0 { limits.max_edge = F64(4 + rng.below(12)) / 2.0 }
   if rng.below(2) == 0 {
-    square = hill.points([(0, 0), (8, 0), (8, 8), (0, 8)])
+    square = helpers.points([(0, 0), (8, 0), (8, 8), (0, 8)])
     limits.boundary = grow_ring(edit rng, square, rng.below(20))
   }
 
   for _ in 0..rng.below(3) {
     corner = some_point(edit rng, -2, 8)
-    pond = hill.points([(0, 0), (2, 0), (0, 2)]).map(offset => corner + offset)
+    pond = helpers.points([(0, 0), (2, 0), (0, 2)]).map(offset => corner + offset)
     limits.holes.push(grow_ring(edit rng, pond, rng.below(12)))
   }
 
@@ -202,7 +202,7 @@ test "each of many small holes drops its own triangles" (seed: Int, count: Few) 
   stations = some_stations(edit rng, 40)
   for _ in 0..count {
     corner = some_point(edit rng, -2, 18) * 0.5
-    holes.push(hill.points([(0, 0), (0.25, 0), (0, 0.25)]).map(offset => corner + offset))
+    holes.push(helpers.points([(0, 0), (0.25, 0), (0, 0.25)]).map(offset => corner + offset))
   }
 
   limits = Limits { max_edge: none, boundary: none, holes }

@@ -1,6 +1,6 @@
 // A record that lends its fields is drawn from any module that can use its type.
 import contours { Problem, Spacing, Span }
-import ./hill { is_wedge, outcome, wedge }
+import ./helpers { is_wedge, outcome, wedge }
 import ./soil { Guarded, Keyed, Noted, Open }
 
 test "a record with private fields is drawn from another module" {

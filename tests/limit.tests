@@ -1,14 +1,9 @@
 // A step never gives more levels than the caller allows, and is only refused if it would.
 import contours { Field, Problem, Spacing }
-
-data Sample<T> { x: F64, y: F64, value: T }
-
-fn square<T: Copy>(readings: [T; 4]) -> List<Sample<T>> {
-  List.filled_by(4, i => Sample { x: F64(i % 2 * 8), y: F64(i / 2 * 8), value: readings[i] })
-}
+import ./helpers { Sample, levels_of, square }
 
 fn levels<T: Field>(records: [Sample<T>], spacing: Spacing, limit: Int) -> List<F64> {
-  contours.draw(records, "value", spacing, max_levels: limit).contours.map(contour => contour.level)
+  levels_of(contours.draw(records, "value", spacing, max_levels: limit))
 }
 
 test "a stray reading is refused, with a message that points to it" {
@@ -25,7 +20,7 @@ test "a step that gives over 10,000 levels is refused" {
 
 test "exactly as many levels as the limit are allowed" {
   map = contours.draw(square<F64>([0, 10_001, 0, 0]), "value", :step(1))
-  expect map.contours.map(contour => contour.level) == List.filled_by(10_000, i => F64(i + 1))
+  expect levels_of(map) == List.filled_by(10_000, i => F64(i + 1))
   expect levels(square<F64>([0, 10_002, 0, 0]), :step(1), 10_001).size == 10_001
 }
 

@@ -3,6 +3,7 @@
 // turns are exact.
 import contours { ContourMap, Point, Polyline, Site }
 import random
+import ./helpers { levels_of }
 
 type Height = Int where 0 <= it <= 40
 data Station { x: Int, y: Int, height: Height? }
@@ -97,7 +98,7 @@ fn checked_map(stations: [Station], over: contours.Span) -> ContourMap {
     is_reached or over is :declared
   })
 
-  expect map.contours.map(contour => contour.level) == levels
+  expect levels_of(map) == levels
   border = checked_border(map)
   for contour in map.contours {
     expect_every_piece_once(map, contour.level, contour.lines)

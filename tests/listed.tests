@@ -1,6 +1,6 @@
 // Maps that are drawn from the caller's own list of levels.
 import contours { Contour, ContourMap, Point, Problem, Spacing, Span }
-import ./hill { Sample, from_lowest, hill, levels_of, points, sample }
+import ./helpers { Sample, any_records, from_lowest, hill, levels_of, points, sample, square }
 
 fn closed_line(contour: Contour) -> List<Point> {
   [line] = contour.lines else panic("one line")
@@ -41,11 +41,6 @@ test "a level that no reading reaches has no lines, whatever the span and the li
 }
 
 type Ph = F64 where 0.0 <= it <= 14.0
-data Station<T> { x: F64, y: F64, value: T }
-
-fn square<T: Copy>(readings: [T; 4]) -> List<Station<T>> {
-  List.filled_by(4, i => Station { x: F64(i % 2 * 8), y: F64(i / 2 * 8), value: readings[i] })
-}
 
 test "a record without the reading is skipped" {
   map = contours.draw(square<Ph?>([5.0, 7.0, 5.0, none]), "value", :levels([8.5, 5.5, 6.5]))
@@ -55,7 +50,7 @@ test "a record without the reading is skipped" {
 }
 
 test "a survey with no records has the same levels" {
-  map = contours.draw(List<Station<Ph?>>(), "value", :levels([8.5, 5.5, 6.5]))
+  map = contours.draw(List<Sample<Ph?>>(), "value", :levels([8.5, 5.5, 6.5]))
   expect levels_of(map) == [5.5, 6.5, 8.5] and line_counts(map) == [0, 0, 0]
 }
 
@@ -82,9 +77,6 @@ test "a listed level along a side goes or stays with the lower triangle" {
   high = contours.draw(records, "value", :levels([5]), holes: [points([(2, -1), (3, 0), (2, 1)])])
   expect levels_of(high) == [5.0] and line_counts(high) == [0] and high.cut_off == [0]
 }
-
-// The last has a problem of its own.
-fn any_records() -> List<Sample> { each(hill(), [], [sample(0, 0, F64.infinity())]) }
 
 test "an empty list is refused, whatever the records are" {
   expect contours.draw(any_records(), "value", :levels([])) fails :no_levels
@@ -120,16 +112,16 @@ test "a level outside the declared range is refused, whatever the records and th
 type Depth = F64 where it > 0.0
 
 test "a closed end of the range can be listed, and an open one can't" {
-  expect levels_of(contours.draw(List<Station<Ph>>(), "value", :levels([14, 0]))) == [0.0, 14.0]
+  expect levels_of(contours.draw(List<Sample<Ph>>(), "value", :levels([14, 0]))) == [0.0, 14.0]
 
-  depths = List<Station<Depth>>()
+  depths = List<Sample<Depth>>()
   expect levels_of(contours.draw(depths, "value", :levels([5e-324, 1e308]))) == [5e-324, 1e308]
   expect contours.draw(depths, "value", :levels([0])) fails :bad_levels(_)
 }
 
 test "an integer type limits a list by its range, and allows fractions" {
   problem = Problem.bad_levels([255.5])
-  expect contours.draw(List<Station<u8>>(), "value", :levels([255, 0.5, 255.5])) fails problem
+  expect contours.draw(List<Sample<u8>>(), "value", :levels([255, 0.5, 255.5])) fails problem
 }
 
 type Tilt = F64 where it.abs() <= 90.0

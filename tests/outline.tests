@@ -1,7 +1,7 @@
 // The outline goes once around each piece of drawn ground, and once around each gap in it.
 import contours { ContourMap, Point, Triangle }
 import random
-import ./hill { from_lowest, grid_with_gap, hill, points, sample }
+import ./helpers { from_lowest, grid_with_gap, hill, points, sample }
 
 fn corners_of(map: ContourMap) -> List<List<Point>> {
   expect map.outline().all(line => line.is_closed)

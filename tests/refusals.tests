@@ -1,6 +1,8 @@
 // Which refusal a call gets if it has several faults, and what each one says.
 import contours { ContourMap, Point, Problem, RingFault, Spacing }
-import ./hill { points, sample, wedge }
+import ./helpers { Sample, points, sample, wedge }
+
+fn plain_wedge() -> List<Sample<F64>> { wedge.map(((x, y, value)) => sample(x, y, value)) }
 
 fn message_of(draw: fn() -> ContourMap fails Problem) -> Text {
   _ = draw() catch problem { return "{problem}" }
@@ -8,7 +10,7 @@ fn message_of(draw: fn() -> ContourMap fails Problem) -> Text {
 }
 
 test "a call with six faults is refused for the first that hasn't been mended" {
-  records = wedge.map(((x, y, value)) => sample(x, y, value))
+  records = plain_wedge()
   pond = points([(1, 1), (2, 1), (1, 2)])
   (crossed, short) = (points([(0, 0), (8, 8), (8, 0), (0, 8)]), points([(0, 0), (8, 0)]))
   for mended, expected in [
@@ -57,14 +59,14 @@ test "an `or` is refused after a bad list or record, and before a bad count or s
 }
 
 test "a range that lacks an end is refused before a bad count or step" {
-  records = wedge.map(((x, y, value)) => sample(x, y, value))
+  records = plain_wedge()
   spacing = each(Spacing.at_most(0), :step(-1))
   expect message_of(() => contours.draw(records, "value", spacing, :declared))
     == "levels can't cover a range that lacks a lower or an upper bound"
 }
 
 test "a step that's bad or too fine is named" {
-  records = wedge.map(((x, y, value)) => sample(x, y, value))
+  records = plain_wedge()
   expect message_of(() => contours.draw(records, "value", :step(-1)))
     == "the step between levels has to be finite and above 0, but it's -1"
   expect message_of(() => contours.draw(records, "value", :step(1e-20)))

@@ -1,7 +1,7 @@
 // Record types that lend their fields, for lent.tests to draw from another module.
 import contours
 import json { Json }
-import ./hill { wedge }
+import ./helpers { wedge }
 
 pub type Private { x: F64, y: F64, ph: F64 }
 pub Private is contours.Field { may read }

@@ -1,14 +1,15 @@
 // Readings are usually as round as the levels, so they often equal one. Such a reading counts as
 // above its level, and if it came out a hair lower, the line would move to other triangles.
 import contours { ContourMap, Field, Point }
-
-data Sample<T> { x: Int, y: Int, ph: T }
+import ./helpers { Sample, levels_of }
 
 // Each list has the readings that were taken at both ends of one column of a narrow plot.
 fn plot<T: Copy>(columns: [List<T>]) -> List<Sample<T>> {
   var samples = List<Sample<T>>()
   for x, readings in columns {
-    for ph in readings { samples += [Sample { x, y: 0, ph }, Sample { x, y: 1, ph }] }
+    for value in readings {
+      samples += [Sample { x: F64(x), y: 0, value }, Sample { x: F64(x), y: 1, value }]
+    }
   }
 
   samples
@@ -16,7 +17,7 @@ fn plot<T: Copy>(columns: [List<T>]) -> List<Sample<T>> {
 
 // A shelf that's at the level from x = 1 to x = 2 has its line along the lower side.
 fn expect_line_below_shelf<T: Field + Copy>(columns: [List<T>], level: F64) {
-  [contour] = contours.draw(plot(columns), "ph", :step(level)).contours else panic("one level")
+  [contour] = contours.draw(plot(columns), "value", :step(level)).contours else panic("one level")
   expect contour.lines.map(line => line.points) == [[Point { x: 1, y: 1 }, Point { x: 1, y: 0 }]]
 }
 
@@ -30,9 +31,7 @@ test "so do repeated whole numbers" {
 }
 
 test "the lowest place's mean isn't a level between the readings" {
-  expect contours.draw(plot<F64>([[6.1, 6.3], [6.5]]), "ph", :step(0.1)).contours
-      .map(contour => contour.level)
-    == [6.3, 6.4]
+  expect levels_of(contours.draw(plot<F64>([[6.1, 6.3], [6.5]]), "value", :step(0.1))) == [6.3, 6.4]
 }
 
 // The nearest F32 to 6.2 is 6.19999981.
@@ -41,9 +40,7 @@ test "an F32 reading that's on a level counts as above it" {
 }
 
 test "the lowest and highest F32 readings aren't levels between the readings" {
-  expect contours.draw(plot<F32>([[6.2], [6.4]]), "ph", :step(0.1)).contours
-      .map(contour => contour.level)
-    == [6.3]
+  expect levels_of(contours.draw(plot<F32>([[6.2], [6.4]]), "value", :step(0.1))) == [6.3]
 }
 
 data Written<T> { x: T, y: T, value: T }

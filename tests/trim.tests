@@ -1,6 +1,6 @@
 // Worked cases of trimming a map.
 import contours { ContourMap, Point, Problem, RingFault, Spacing }
-import ./hill { Sample, from_lowest, grid_with_gap, hill, levels_of, points, sample }
+import ./helpers { any_records, from_lowest, grid_with_gap, hill, levels_of, points, sample }
 
 test "a side of exactly max_edge is kept" {
   whole = contours.draw(hill(), "value", :step(5))
@@ -64,9 +64,6 @@ test "a line stops at a gap in the samples, and goes on beyond it" {
   expect ends.map(((from, to)) => (from.x, from.y, to.x, to.y)).sorted()
     == [(15.0, 15.0, 15.0, 0.0), (15.0, 40.0, 15.0, 25.0)]
 }
-
-// The last has a problem of its own.
-fn any_records() -> List<Sample> { each(hill(), [], [sample(0, 0, F64.infinity())]) }
 
 test "a max_edge that isn't finite and above 0 is refused, whatever the records are" {
   length = each(0.0, -1.0, F64.infinity())

@@ -1,21 +1,29 @@
 // The surveys and helpers that the tests share.
 import contours { Contour, ContourMap, Point, Polyline, Problem }
 
-pub data Sample { x: F64, y: F64, value: F64 }
+pub data Sample<T> { x: F64, y: F64, value: T }
 
-pub fn sample(x: F64, y: F64, value: F64) -> Sample { Sample { x, y, value } }
+pub fn sample(x: F64, y: F64, value: F64) -> Sample<F64> { Sample { x, y, value } }
+
+// The readings are taken at (0, 0), (8, 0), (0, 8) and (8, 8).
+pub fn square<T: Copy>(readings: [T; 4]) -> List<Sample<T>> {
+  List.filled_by(4, i => Sample { x: F64(i % 2 * 8), y: F64(i / 2 * 8), value: readings[i] })
+}
 
 // A square of four triangles around a peak.
-pub fn hill() -> List<Sample> {
+pub fn hill() -> List<Sample<F64>> {
   [sample(0, 0, 0), sample(8, 0, 0), sample(8, 8, 0), sample(0, 8, 0), sample(4, 4, 10)]
 }
 
 // A grid of five by five that lacks its middle. Each record reads its own x.
-pub fn grid_with_gap() -> List<Sample> {
+pub fn grid_with_gap() -> List<Sample<F64>> {
   List
     .filled_by(25, i => sample(F64(i % 5 * 10), F64(i / 5 * 10), F64(i % 5 * 10)))
     .filter(record => record.x != 20.0 or record.y != 20.0)
 }
+
+// Tries a sound survey, an empty one, and one that has a problem of its own.
+pub fn any_records() -> List<Sample<F64>> { each(hill(), [], [sample(0, 0, F64.infinity())]) }
 
 pub fn points(pairs: [(F64, F64)]) -> List<Point> { pairs.map(((x, y)) => Point { x, y }) }
 pub fn levels_of(map: ContourMap) -> List<F64> { map.contours.map(contour => contour.level) }
