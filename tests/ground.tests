@@ -4,7 +4,7 @@
 import contours { ContourMap, Point, Site, Spacing, Span, Triangle }
 import random
 import ./helpers { levels_of }
-import ./lines { expect_every_piece_once, expect_unbroken, turn }
+import ./model { expect_every_piece_once, expect_unbroken, turn }
 
 data Station { x: F64, y: F64, height: F64 where 0.0 <= it <= 40.0 }
 data Limits { max_edge: F64?, boundary: List<Point>?, holes: List<List<Point>> }
