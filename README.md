@@ -54,9 +54,9 @@ The result has `contours` (each a `level` and its `lines`), `used`, `skipped`, t
 
 - **Fields.** A reading or a coordinate can be a float, an integer or a Decimal, refined, distinct or optional. The record's other fields can be anything. A `data` record needs nothing more, unless a field is skipped or secret. Those, and a record with private fields, need a line that's shown below.
 - **Absence.** A record is skipped if its reading or a coordinate is none or NaN. Otherwise an infinite one is refused. A code such as -999 counts as a reading, so change it to none first, as shown below. In a coordinate it counts as a place, and lines run out toward it. That isn't refused even if the coordinate's type has an `or`, since only the reading's conditions are looked at.
-- **The declared range** is made of the plain bounds, such as `0.0 <= it <= 14.0`, on the field's type and on that field in the record's own `where`, and the limits of an integer type such as u8. Other conditions, such as `it.abs() <= 90.0`, aren't part of it. `:declared` is refused if the field's type has one of those, if one in the record's `where` names the field, or if the range lacks an end. So write `where moisture <= 100, depth <= 30` with a comma and not `and`, and put an optional field's bounds on the type inside it. A `claim` below a record usually can't be seen at all, so put a limit in a `where`.
-- **Being finite.** A condition that's just `it.is_finite()`, or just `ph.is_finite()` for the field ph in the record's `where`, counts as if it weren't there, for every spacing and span. That's the only one that does. A longer condition with it inside, such as `it.is_finite() and it >= 0.0`, isn't a plain bound, so write those two with a comma.
-- **A gap.** If one of those other conditions has the word `or`, as `it == -999.0 or 0.0 <= it <= 14.0` does, `:measured` and a list are refused too, whatever the readings are. A gap that's written some other way, such as `it is -999 | 0..=14` or in a function that the condition calls, isn't seen, and `:measured` or a list may put levels in it.
+- **The declared range** is made of the plain bounds, such as `0.0 <= it <= 14.0`, on the field's type and on that field in the record's own `where`, and the limits of an integer type such as u8. Any other condition, such as `it.abs() <= 90.0`, is *unclear*, and isn't part of it. `:declared` is refused if the field's type has an unclear condition, if one in the record's `where` names the field, or if the range lacks an end. So write `where moisture <= 100, depth <= 30` with a comma and not `and`, and put an optional field's bounds on the type inside it. A `claim` below a record usually can't be seen at all, so put a limit in a `where`.
+- **Being finite.** A condition that's just `it.is_finite()`, or just `ph.is_finite()` for the field ph in the record's `where`, counts as if it weren't there, for every spacing and span. That's the only one that does. A longer condition with it inside, such as `it.is_finite() and it >= 0.0`, is unclear, so write those two with a comma.
+- **A gap.** If an unclear condition has the word `or`, as `it == -999.0 or 0.0 <= it <= 14.0` does, `:measured` and a list are refused too, whatever the readings are. A gap that's written some other way, such as `it is -999 | 0..=14` or in a function that the condition calls, isn't seen, and `:measured` or a list may put levels in it.
 
 A million points take 2 to 7 seconds and up to 700 MB.
 
@@ -112,7 +112,7 @@ pH 7.3: []
 The map has a contour for each listed number and no other, from the lowest up. A repeat counts once, and -0 counts as 0. A level that no reading reaches is there with no lines, so every survey gets the same legend, even one with no records.
 
 - **A list that can't be used** is refused, whatever the records are. An empty one is `:no_levels`. `:bad_levels(numbers)` holds each number that isn't finite, or is outside the field's declared range, such as 15 for a pH that's declared from 0 to 14.
-- **If the field has a condition that isn't a plain bound,** such as `it.abs() <= 90.0`, only the readings show what it can hold. So levels below the lowest site's reading or above the highest, counting sites that are cut off, are refused as `:unclear_levels(levels, condition)`. Write it as `-90.0 <= it <= 90.0` to list any level in that range.
+- **If the field has an unclear condition,** such as `it.abs() <= 90.0`, only the readings show what it can hold. So levels below the lowest site's reading or above the highest, counting sites that are cut off, are refused as `:unclear_levels(levels, condition)`. Write it as `-90.0 <= it <= 90.0` to list any level in that range.
 
 ## Trimming to the ground that was surveyed
 Here a far station is cut off, and a pond takes one side of a hill.
@@ -185,7 +185,7 @@ fn main() {
 
 ## What's proved
 The proofs are checked for the sample record types in proved.stet, and yours runs through the same code. They cover trimmed maps too, unless a rule says otherwise. Three gaps apply throughout:
-- **Reading your type is only tested,** apart from the samples at the end of this section. That means taking the right numbers from a record, finding its limits, and noticing a condition that isn't a plain bound. So a level is proved to be inside the range that was found, but that this is your type's range is only tested.
+- **Reading your type is only tested,** apart from the samples at the end of this section. That means taking the right numbers from a record, finding its limits, and noticing an unclear condition. So a level is proved to be inside the range that was found, but that this is your type's range is only tested.
 - **Making the triangles is only tested.** The rules for lines and the outline hold on whichever triangles the map has, even if it has none.
 - **That you get a map is mostly only tested.** The proofs don't show that `draw` or `outline` never panics or always returns. They'd also allow a count or a step to give no levels.
 
@@ -194,7 +194,7 @@ The proofs are checked for the sample record types in proved.stet, and yours run
 - **The levels are strictly increasing.** For a count or a step, that's checked as each is made, and a step that's too fine for floats is refused.
 - **There are no more levels than you allow,** by `:at_most`, or by `max_levels` with a step.
 - **Over `:measured`, each level of a count or a step is strictly between two readings,** at sites that aren't cut off. It may still be a number that your type rules out, if that gap is written without an `or`.
-- **A list gives just its levels, each once,** with 0 for -0. One that's empty, or has a number that isn't finite, never gives a map. If the field is found to have a condition that isn't a plain bound, no listed level is drawn beyond the readings.
+- **A list gives just its levels, each once,** with 0 for -0. One that's empty, or has a number that isn't finite, never gives a map. If the field is found to have an unclear condition, no listed level is drawn beyond the readings.
 
 ### Records and lines
 - **The points used plus the points skipped equal the number of records.** Those used are the ones whose three numbers are present.
@@ -214,7 +214,7 @@ These are proved for one sample type, with the same records in both calls.
 ### Reading the sample types
 - **The right numbers are read** for an untrimmed map of an optional float pH, over a float x and an Int y.
 - **No level is beyond a whole-number limit,** for untrimmed maps of an optional percentage, and of a u8 that its record bounds. For a float limit, such as a pH of 0 to 14, that's proved for a count or a step over `:measured`, but only tested for a list or over `:declared`. Decimal limits are only tested.
-- **A limit that isn't a plain bound is still kept,** for two samples that are drawn untrimmed over `:declared`. A count or a step is refused, and so is a list that goes past the limit.
+- **A limit in an unclear condition is still kept,** for two samples that are drawn untrimmed over `:declared`. A count or a step is refused, and so is a list that goes past the limit.
 - **A reading that only has to be finite takes any list** that isn't empty and is all finite, for one untrimmed sample with the condition in the field's type, and one with it in the record's `where`. That it makes no other difference is only tested (tests/finite.tests).
 - **A reading with an `or` is never drawn,** for one sample with it in the field's type, and one with it in the record's `where`. Other places for an `or`, and which condition is named, are only tested (tests/gaps.tests).
 - **A sound call isn't refused,** for the percentage, with finite coordinates, no rings and any good `max_edge`, even one that cuts off every site. `:at_most` one or more is always drawn. A list is drawn just when it isn't empty and all its numbers are from 0 to 100.

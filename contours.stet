@@ -4,8 +4,9 @@
 
 pub module
 
-// A record only lends its fields to the module that declares `Field`, so that has to be this one.
-part src/fields
+// A record only lends its fields to the module that declares `Field`, so the code that reads them
+// has to be part of this one.
+part src/columns, src/conditions, src/fields
 
 import type_parts { Optional, Rule }
 import ./src/delaunay
@@ -93,7 +94,7 @@ pub fn draw<R: record of Field>(
     every contour in result.contours { result.declared_range.has(contour.level) }
   }
 
-  // This keeps the levels between the type's limits even if neither could be read. A level can
+  // This keeps the levels between the type's limits even if its conditions are unclear. A level can
   // still fall in a gap that the type leaves between them, if that's written without an `or`.
   claim if succeeds and over is :measured and spacing is not :levels(_) {
     every contour in result.contours {
@@ -134,11 +135,11 @@ pub fn draw<R: record of Field>(
     listed.size > 0 and every level in listed { level.is_finite() }
   }
 
-  // If a condition can't be read, this is what keeps a list between the type's limits.
+  // If a condition is unclear, this is what keeps a list between the type's limits.
   claim if succeeds
       and spacing is :levels(_)
       and column(records, reading) returns found
-      and found.declaration.other_condition is not none {
+      and found.declaration.unclear_condition is not none {
     every contour in result.contours { is_within_readings(contour.level, result.sites) }
   }
 
@@ -181,7 +182,7 @@ fn map_of(
   }
 
   claim if declaration.may_have_gap() { fails }
-  claim if succeeds and spacing is :levels(_) and declaration.other_condition is not none {
+  claim if succeeds and spacing is :levels(_) and declaration.unclear_condition is not none {
     every contour in result.contours { is_within_readings(contour.level, result.sites) }
   }
 
@@ -192,7 +193,7 @@ fn map_of(
     }
   }
 
-  if spacing is :levels(listed) { check_other_condition(listed, found.sites, declaration) }
+  if spacing is :levels(listed) { check_unclear_condition(listed, found.sites, declaration) }
 
   // Only trimming makes the levels depend on the triangles. Without it they're chosen first, so
   // that a refusal needn't wait for those.
@@ -218,14 +219,14 @@ fn map_of(
   }
 }
 
-// If a condition can't be read, only the readings show which numbers it allows. A site that's cut
+// If a condition is unclear, only the readings show which numbers it allows. A site that's cut
 // off shows that as well as any other.
-fn check_other_condition(listed: [F64], sites: [Site], declaration: Declaration) fails Problem {
-  claim if succeeds and declaration.other_condition is not none {
+fn check_unclear_condition(listed: [F64], sites: [Site], declaration: Declaration) fails Problem {
+  claim if succeeds and declaration.unclear_condition is not none {
     every level in listed { is_within_readings(level, sites) }
   }
 
-  condition = declaration.other_condition else return
+  condition = declaration.unclear_condition else return
   if declaration.may_have_gap() { fail :unclear_range(condition) }
 
   readings = sites.map(site => site.reading)
@@ -242,7 +243,7 @@ fn range_to_cover(sites: [Site], declaration: Declaration, spacing: Spacing, ove
 
   // Levels that only kept to the bounds might be numbers that this condition rules out. So might
   // levels between the readings, if it leaves a gap.
-  if declaration.other_condition is some(condition) {
+  if declaration.unclear_condition is some(condition) {
     if over is :declared or declaration.may_have_gap() { fail :unclear_range(condition) }
   }
 

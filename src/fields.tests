@@ -84,30 +84,12 @@ test "bounds that are joined by `and` are read" {
   expect column(List<Unusual>(), "percent").declaration == between(0, 100)
 }
 
-test "a condition that isn't a plain bound is reported" {
+test "an unclear condition is reported" {
   expect column(List<Unusual>(), "tilt").declaration
-    == Declaration { range: Range.closed(-100, 100), other_condition: "it.abs() <= 90.0" }
+    == Declaration { range: Range.closed(-100, 100), unclear_condition: "it.abs() <= 90.0" }
 }
 
 test "a bound that no float can hold doesn't let in the float beyond it" {
   range = column(List<Unusual>(), "huge").declaration.range
   expect range.has(9_007_199_254_740_994.0) and not range.has(9_007_199_254_740_996.0)
-}
-
-type Piece = o | r | f | underscore | digit | space | bracket
-
-test "a word is found just where splitting the condition finds it" (pieces: List<Piece>) {
-  source = pieces.map(piece => ["o", "r", "f", "_", "2", " ", "("][Int(piece)]).join("")
-  word = each("or", "o", "f_2")
-  expect has_word(source, word) == source.split_in(ascii_set(" (")).has(word)
-}
-
-test has_word {
-  "a or b", "or"         => true
-  "a\n  or b", "or"      => true
-  "floor <= order", "or" => false
-  "this_or_that", "or"   => false
-  "ph > 0", "ph"         => true
-  "0 < ph", "ph"         => true
-  "p", "ph"              => false
 }

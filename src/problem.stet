@@ -9,7 +9,7 @@ pub type Problem =
   | bad_step(F64)
   | step_too_fine(F64)
   | unbounded_range
-  | unclear_range(Text)  // Holds the condition that isn't a plain bound.
+  | unclear_range(Text)  // Holds the unclear condition.
   // `low` and `high` are the ends of the range that the levels had to cover.
   | too_many_levels(step: F64, max_levels: Int, low: F64, high: F64)
   | bad_max_edge(F64)
@@ -17,7 +17,7 @@ pub type Problem =
   | no_levels
   // Holds each listed number that isn't finite, or is outside the declared range.
   | bad_levels(List<F64>)
-  // These listed numbers are beyond the readings, and a condition that can't be read may bar them.
+  // These listed numbers are beyond the readings, and the unclear condition may bar them.
   | unclear_levels(levels: List<F64>, condition: Text)
 
 // Holes are counted from 0.

@@ -36,7 +36,7 @@ data Called { x: F64, y: F64, moisture: u8 } where is_percent(moisture), moistur
 data Chained { x: F64, y: F64, moisture: u8, pores: Percent } where pores >= moisture
 data Matched { x: F64, y: F64, moisture: u8 } where moisture is 0..=100
 
-test "a record's condition that can't be read is refused" {
+test "a record's unclear condition is refused" {
   expect levels<Joined>() fails :unclear_range("moisture <= 100 and depth <= 30")
   expect levels<Joined>("depth") fails :unclear_range("moisture <= 100 and depth <= 30")
   expect levels<IfPresent>() fails :unclear_range("if moisture is some(m) \{ m <= 100 }")

@@ -32,13 +32,13 @@ test "the bounds beside it are kept" {
 type Joined = F64 where it.is_finite() and it.abs() <= 90.0
 type Beside = F64 where it.abs() <= 90.0, it.is_finite()
 
-test "a longer condition with it inside still can't be read" {
+test "a longer condition with it inside is still unclear" {
   records = wedge.map(((x, y, value)) => Sample<Joined> { x, y, value })
   problem = Problem.unclear_levels([100], "it.is_finite() and it.abs() <= 90.0")
   expect contours.draw(records, "value", :levels([6, 100])) fails problem
 }
 
-test "a condition beside it that can't be read is the one that's named" {
+test "an unclear condition beside it is the one that's named" {
   records = wedge.map(((x, y, value)) => Sample<Beside> { x, y, value })
   problem = Problem.unclear_levels([100], "it.abs() <= 90.0")
   expect contours.draw(records, "value", :levels([6, 100])) fails problem

@@ -80,7 +80,7 @@ type OrLast = F64 where it.abs() <= 999.0, it == -999.0 or it >= 0.0
 type OrBeneath = Coded where it.abs() <= 999.0
 data OrInType { x: F64, y: F64, value: Coded } where value.abs() <= 999.0
 
-test "of several conditions that can't be read, the one with the `or` is named" {
+test "of several unclear conditions, the one with the `or` is named" {
   expect is_refused(square<OrFirst>([5, 7, 5, 6]), "it == -999.0 or it >= 0.0")
   expect is_refused(square<OrLast>([5, 7, 5, 6]), "it == -999.0 or it >= 0.0")
   expect is_refused(square<OrBeneath>([5, 7, 5, 6]), coded)
@@ -106,7 +106,7 @@ fn levels<R: record of Field>(records: [R], reading: Str) -> List<F64> {
   levels_of(contours.draw(records, reading, :step(5)))
 }
 
-test "any other condition that can't be read is still drawn" {
+test "any other unclear condition is still drawn" {
   taken = square<F64>([10, 30, 25, 25]).map(record => (record.x, record.y, record.value))
   expected = [15.0, 20.0, 25.0]
   expect levels(square<Tilt>([10, 30, 25, 25]), "value") == expected
@@ -117,7 +117,7 @@ test "any other condition that can't be read is still drawn" {
 
 type Steep = Tilt where it.abs() >= 45.0
 
-test "with no `or`, the last condition that can't be read is named" {
+test "with no `or`, the last unclear condition is named" {
   expect contours.draw(List<Sample<Steep>>(), "value", over: :declared) fails :unclear_range(
     "it.abs() >= 45.0"
   )

@@ -126,7 +126,7 @@ test "an integer type limits a list by its range, and allows fractions" {
 
 type Tilt = F64 where it.abs() <= 90.0
 
-test "with a condition that can't be read, levels from the lowest reading to the highest are drawn" {
+test "with an unclear condition, levels from the lowest reading to the highest are drawn" {
   (spacing, over) = (Spacing.levels([30, 0, -20]), each(Span.all))
   expect contours.draw(square<Tilt>([-20, 30, 5, 5]), "value", spacing, over)
     == contours.draw(square<F64>([-20, 30, 5, 5]), "value", spacing)
@@ -135,7 +135,7 @@ test "with a condition that can't be read, levels from the lowest reading to the
   expect levels_of(bare) == [-20.0, 0.0, 30.0] and bare.cut_off.size == 4
 }
 
-test "with a condition that can't be read, a level beyond the readings is refused" {
+test "with an unclear condition, a level beyond the readings is refused" {
   (records, over) = (square<Tilt>([-20, 30, 5, 5]), each(Span.all))
   problem = Problem.unclear_levels([100, -21], "it.abs() <= 90.0")
   expect contours.draw(records, "value", :levels([100, 0, -21]), over) fails problem
