@@ -5,12 +5,12 @@
 pub module
 
 // A record only lends its fields to the module that declares `Field`, so the code that reads them
-// has to be part of this one.
-part src/columns, src/conditions, src/fields
+// has to be part of this one. So does the code that uses a `Declaration`, which is private.
+part src/choice, src/columns, src/conditions, src/fields
 
 import type_parts { Optional, Rule }
 import ./src/delaunay
-import ./src/levels { check_list, choose }
+import ./src/levels { Multiples, are_same_numbers, distinct_in_order, is_increasing, round_levels }
 import ./src/mesh { Mesh }
 import ./src/outline
 import ./src/point
@@ -28,13 +28,7 @@ pub type Range = range.Range
 pub type RingFault = problem.RingFault
 pub type RingName = problem.RingName
 pub type Site = survey.Site
-pub type Spacing = levels.Spacing
 pub type Triangle = delaunay.Triangle
-
-// What the levels cover. `measured` is the part of the declared range that's strictly between the
-// lowest reading and the highest, of the sites that aren't cut off. `declared` is all of it, so
-// that every survey gets the same levels. A list of levels takes no notice of it.
-pub type Span = measured | declared
 
 pub data ContourMap {
   // There's one for each level, from the lowest up, even if it has no lines.
@@ -147,28 +141,18 @@ pub fn draw<R: record of Field>(
     fails :bad_max_edge(_)
   }
 
-  limits = Trim.of(max_edge, boundary, holes)
+  trimming = Trim.of(max_edge, boundary, holes)
   readings = column(records, reading)
-  if spacing is :levels(listed) { check_list(listed, readings.declaration.range) }
+  choice = Choice.of(spacing, over, max_levels, readings.declaration)
   xs = column(records, x).values
   ys = column(records, y).values
   rows = List.filled_by(records.size, i => Row { x: xs[i], y: ys[i], reading: readings.values[i] })
   prove identical(rows, given)
-  map_of(Survey.of(rows), readings.declaration, spacing, over, max_levels, limits)
+  map_of(Survey.of(rows), choice, trimming)
 }
 
-fn map_of(
-  take found: Survey,
-  declaration: Declaration,
-  spacing: Spacing,
-  over: Span,
-  max_levels: Int,
-  limits: Trim,
-) -> ContourMap {
+fn map_of(take found: Survey, choice: Choice, trimming: Trim) -> ContourMap {
   proved require every site in found.sites { site.reading.is_finite() }
-  proved require if spacing is :levels(listed) {
-    every level in listed { level.is_finite() and declaration.range.has(level) }
-  }
 
   claim if succeeds {
     result.used == old found.used and result.skipped == old found.skipped
@@ -181,75 +165,43 @@ fn map_of(
     }
   }
 
-  claim if declaration.may_have_gap() { fails }
-  claim if succeeds and spacing is :levels(_) and declaration.unclear_condition is not none {
+  claim if succeeds {
+    every contour in result.contours { choice.declaration.range.has(contour.level) }
+  }
+
+  claim if succeeds {
+    every i in 1..result.contours.size { result.contours[i - 1].level < result.contours[i].level }
+  }
+
+  claim if choice.declaration.may_have_gap() { fails }
+  claim if succeeds
+      and choice.spacing is :levels(_)
+      and choice.declaration.unclear_condition is not none {
     every contour in result.contours { is_within_readings(contour.level, result.sites) }
   }
 
-  claim if succeeds and spacing is :levels(listed) { has_just_levels(result, listed) }
-  claim if succeeds and over is :measured and spacing is not :levels(_) {
+  claim if succeeds and choice.spacing is :levels(listed) { has_just_levels(result, listed) }
+  claim if succeeds and choice.over is :measured and choice.spacing is not :levels(_) {
     every contour in result.contours {
       trim.is_between_remaining(contour.level, result.sites, result.cut_off)
     }
   }
 
-  if spacing is :levels(listed) { check_unclear_condition(listed, found.sites, declaration) }
-
-  // Only trimming makes the levels depend on the triangles. Without it they're chosen first, so
-  // that a refusal needn't wait for those.
-  (chosen, ground, cut_off) = if limits.is_empty() {
-    covered = range_to_cover(found.sites, declaration, spacing, over)
-    (choose(covered, spacing, max_levels), Mesh.of(take found.sites), List<Size>())
-  } else {
-    whole = Mesh.of(take found.sites)
-    kept = limits.kept_triangles(whole)
-    lost = trim.cut_off_sites(whole, kept)
-    covered = range_to_cover(trim.remaining_sites(whole.sites, lost), declaration, spacing, over)
-    (choose(covered, spacing, max_levels), Mesh { sites: whole.sites, triangles: kept }, lost)
-  }
+  // The triangles take most of the time. So the levels are chosen first, and a refusal is quick,
+  // unless they depend on which sites are cut off.
+  has_to_wait = choice.leaves_out_cut_off_sites() and not trimming.is_empty()
+  early = if has_to_wait { none } else { some(choice.levels(found.sites)) }
+  (ground, cut_off) = trimming.apply(Mesh.of(take found.sites))
+  chosen = early else choice.levels(trim.remaining_sites(ground.sites, cut_off))
 
   ContourMap {
     contours: ground.contours(chosen),
-    declared_range: declaration.range,
+    declared_range: choice.declaration.range,
     used: found.used,
     skipped: found.skipped,
     sites: ground.sites,
     triangles: ground.triangles,
     cut_off,
-  }
-}
-
-// If a condition is unclear, only the readings show which numbers it allows. A site that's cut
-// off shows that as well as any other.
-fn check_unclear_condition(listed: [F64], sites: [Site], declaration: Declaration) fails Problem {
-  claim if succeeds and declaration.unclear_condition is not none {
-    every level in listed { is_within_readings(level, sites) }
-  }
-
-  condition = declaration.unclear_condition else return
-  if declaration.may_have_gap() { fail :unclear_range(condition) }
-
-  readings = sites.map(site => site.reading)
-  (some(lowest), some(highest)) =
-    (readings.min(), readings.max()) else fail :unclear_levels(listed, condition)
-
-  beyond = listed.filter(level => not (lowest <= level <= highest))
-  if not beyond.is_empty() { fail :unclear_levels(beyond, condition) }
-}
-
-fn range_to_cover(sites: [Site], declaration: Declaration, spacing: Spacing, over: Span) -> Range
-    fails Problem {
-  if spacing is :levels(_) { return declaration.range }
-
-  // Levels that only kept to the bounds might be numbers that this condition rules out. So might
-  // levels between the readings, if it leaves a gap.
-  if declaration.unclear_condition is some(condition) {
-    if over is :declared or declaration.may_have_gap() { fail :unclear_range(condition) }
-  }
-
-  match over {
-    :measured => declaration.range.intersection(survey.measured_range(sites))
-    :declared => declaration.range
   }
 }
 

@@ -1,10 +1,5 @@
-// Chooses levels inside a range.
-import ./problem { Problem }
+// The arithmetic of levels. choice.stet decides which of these a call gets.
 import ./range { Range }
-
-// The levels are the multiples of a step, or the caller's own list in any order. With `at_most`,
-// the step is the finest round one that gives no more than so many levels.
-pub type Spacing = at_most(Int) | step(F64) | levels(List<F64>)
 
 // In tenths. A round step is one of these times a power of ten.
 const round_steps = [10, 20, 25, 50]
@@ -16,62 +11,12 @@ pub spec fn is_increasing(levels: [F64]) -> Bool {
   every i in 1..levels.size { levels[i - 1] < levels[i] }
 }
 
-spec fn are_same_numbers(levels: [F64], listed: [F64]) -> Bool {
+pub spec fn are_same_numbers(levels: [F64], listed: [F64]) -> Bool {
   (every level in levels { listed.has(level) and not identical(level, -0.0) })
     and every level in listed { levels.has(level) }
 }
 
-// Refuses a list of levels that no survey could be drawn with.
-pub fn check_list(listed: [F64], declared: Range) fails Problem {
-  claim succeeds
-    == (listed.size > 0 and every level in listed { level.is_finite() and declared.has(level) })
-
-  if listed.is_empty() { fail :no_levels }
-  faulty = listed.filter(level => not (level.is_finite() and declared.has(level)))
-  if not faulty.is_empty() { fail :bad_levels(faulty) }
-}
-
-// `max_levels` only limits a step, since a count or a list is its own limit.
-pub fn choose(range: Range, spacing: Spacing, max_levels: Int) -> List<F64> fails Problem {
-  proved require if spacing is :levels(listed) {
-    every level in listed { level.is_finite() and range.has(level) }
-  }
-
-  claim if succeeds {
-    is_increasing(result) and every level in result { range.has(level) }
-  }
-
-  claim if succeeds and spacing is :at_most(count) { result.size <= count }
-  claim if succeeds and spacing is :step(_) { result.size <= max_levels }
-  claim if spacing is :at_most(count) { succeeds == (count >= 1 and range.is_bounded()) }
-  claim if spacing is :levels(listed) { succeeds and are_same_numbers(result, listed) }
-
-  match spacing {
-    :at_most(count) => {
-      (low, high) = finite_ends(range)
-      if count < 1 { fail :bad_count(count) }
-      round_levels(range, low, high, count)
-    }
-    :step(step) => {
-      (low, high) = finite_ends(range)
-      if not step.is_finite() or step <= 0.0 { fail :bad_step(step) }
-      found = Multiples.within(range, low, high, step) else fail :step_too_fine(step)
-      if max_levels < 1 { fail :bad_count(max_levels) }
-      if found.count() > max_levels { fail :too_many_levels(step, max_levels, low, high) }
-      found.levels() else fail :step_too_fine(step)
-    }
-    :levels(listed) => distinct_in_order(listed)
-  }
-}
-
-fn finite_ends(range: Range) -> (F64, F64) fails Problem {
-  low = range.low?.value else fail :unbounded_range
-  high = range.high?.value else fail :unbounded_range
-  if not low.is_finite() or not high.is_finite() { fail :unbounded_range }
-  (low, high)
-}
-
-fn distinct_in_order(listed: [F64]) -> List<F64> {
+pub fn distinct_in_order(listed: [F64]) -> List<F64> {
   proved require every level in listed { level.is_finite() }
 
   claim is_increasing(result) and are_same_numbers(result, listed)
@@ -83,7 +28,9 @@ fn distinct_in_order(listed: [F64]) -> List<F64> {
   levels
 }
 
-fn round_levels(range: Range, low: F64, high: F64, count: Int) -> List<F64> {
+// Returns the multiples of the finest round step that has no more than `count` in the range, whose
+// ends are low and high.
+pub fn round_levels(range: Range, low: F64, high: F64, count: Int) -> List<F64> {
   require count >= 1
   proved require range.is_bounded()
 
@@ -107,11 +54,11 @@ fn round_levels(range: Range, low: F64, high: F64, count: Int) -> List<F64> {
 
 // The multiples of a step, from `first` times it to `last` times it. They can be counted without
 // being made. The step prints as `digits` times ten to the `exponent`.
-type Multiples { step: F64, digits: Int, exponent: Int, first: Int, last: Int }
+pub type Multiples { step: F64, digits: Int, exponent: Int, first: Int, last: Int }
 
 // Returns the multiples of the step that are in the range, whose ends are low and high. Returns
 // none if floats that large can't be trusted to tell them apart.
-fn Multiples.within(range: Range, low: F64, high: F64, step: F64) -> Multiples? {
+pub fn Multiples.within(range: Range, low: F64, high: F64, step: F64) -> Multiples? {
   claim if result is some(found) and found.count() > 0 {
     range.has(found.at(found.first)) and range.has(found.at(found.last))
   }
@@ -128,9 +75,11 @@ fn Multiples.within(range: Range, low: F64, high: F64, step: F64) -> Multiples? 
   found
 }
 
-fn Multiples.count(self) -> Int { max(@last - @first + 1, 0) }
+pub fn Multiples.count(self) -> Int { max(@last - @first + 1, 0) }
 
-// Multiplying in decimal makes three steps of 0.1 come to 0.3, and not 0.30000000000000004.
+// Multiplying in decimal makes three steps of 0.1 come to 0.3, and not 0.30000000000000004. A step
+// such as 1.0 / 3.0 has so many digits that their product can overflow an Int. It isn't a round
+// number anyway, so the floats are multiplied then, which can only change the last digit.
 fn Multiples.at(self, index: Int) -> F64 {
   match @digits.checked_mul(index) {
     some(product) => F64.from_decimal(product, @exponent)
@@ -139,7 +88,7 @@ fn Multiples.at(self, index: Int) -> F64 {
 }
 
 // Returns none if two neighbors run together.
-fn Multiples.levels(self) -> List<F64>? {
+pub fn Multiples.levels(self) -> List<F64>? {
   proved require @count() == 0 or not @at(@first).is_nan()
 
   claim if result is some(levels) { levels.size == @count() and is_increasing(levels) }

@@ -8,7 +8,7 @@ import ./problem { Problem }
 import ./ring { Ring }
 import ./survey { Site }
 
-// The caller's limits on the ground, once they've been checked.
+// How the caller asked for the map to be trimmed, once that's been checked.
 pub type Trim { max_edge: F64?, boundary: Ring?, holes: Holes }
 
 pub fn Trim.of(max_edge: F64?, boundary: [Point]?, holes: [List<Point>]) -> Trim fails Problem {
@@ -31,7 +31,17 @@ pub fn Trim.is_empty(self) -> Bool {
   @max_edge is none and @boundary is none and @holes.is_empty()
 }
 
-pub fn Trim.kept_triangles(self, whole: Mesh) -> List<Triangle> {
+// Returns the mesh with the triangles that are kept, and the positions of the sites that are cut
+// off.
+pub fn Trim.apply(self, take whole: Mesh) -> (Mesh, List<Size>) {
+  if @is_empty() { return (whole, []) }
+
+  kept = @kept_triangles(whole)
+  cut_off = cut_off_sites(whole, kept)
+  (Mesh { sites: take whole.sites, triangles: kept }, cut_off)
+}
+
+fn Trim.kept_triangles(self, whole: Mesh) -> List<Triangle> {
   whole.triangles.filter(triangle => {
     [a, b, c] = triangle
     not @rules_out([whole.sites[a].position, whole.sites[b].position, whole.sites[c].position])
@@ -51,7 +61,7 @@ fn has_longer_side(corners: [Point; 3], length: F64) -> Bool {
 }
 
 // Returns the sites that have a triangle in the whole mesh, and none among those that were kept.
-pub fn cut_off_sites(whole: Mesh, kept: [Triangle]) -> List<Size> {
+fn cut_off_sites(whole: Mesh, kept: [Triangle]) -> List<Size> {
   claim are_cut_off(result, whole.triangles, kept)
   claim if kept == whole.triangles { result.is_empty() }
 

@@ -1,6 +1,9 @@
-import ./range { End }
-
 const limit = 10_000
+
+// Returns the levels that cover a declared range.
+fn choose(range: Range, spacing: Spacing, max_levels: Int) -> List<F64> {
+  Choice.of(spacing, :declared, max_levels, Declaration { range }).levels([])
+}
 
 test "a step gives each of its multiples in the range" {
   expect choose(Range.closed(0, 14), :step(3.5), limit) == [0.0, 3.5, 7.0, 10.5, 14.0]
