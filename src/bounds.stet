@@ -1,5 +1,5 @@
 // Upright rectangles, which let a search pass over whatever is far away.
-import ./point { Point }
+import ./point { Point, every_side, turns_left }
 
 // The rectangle includes its edges.
 pub data Bounds { low: Point, high: Point }
@@ -35,8 +35,15 @@ pub fn Bounds.meets(self, other: Bounds) -> Bool {
     and other.low.y <= @high.y
 }
 
+// A long, slanting triangle fills little of its own bounds. This is false if the rectangle is all
+// beyond one of its sides, and so can't reach inside it. The corners have to run counterclockwise.
+pub inline fn Bounds.may_enter(self, corners: [Point; 3]) -> Bool {
+  if @has(corners[0]) { return true }
+  every_side(corners, (a, b) => turns_left(a, b, @corner_left_of(a, b)))
+}
+
 // Returns the corner that's farthest to the left, looking from one point toward the other.
-pub fn Bounds.corner_left_of(self, from: Point, to: Point) -> Point {
+fn Bounds.corner_left_of(self, from: Point, to: Point) -> Point {
   Point {
     x: if from.y < to.y { @low.x } else { @high.x },
     y: if from.x < to.x { @high.y } else { @low.y },

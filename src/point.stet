@@ -28,6 +28,12 @@ pub fn turns_left(a: Point, b: Point, c: Point) -> Bool {
   whole_b.minus(whole_a).cross(whole_c.minus(whole_a)).sign() > 0
 }
 
+// Whether each side of a triangle passes a test, which is given the ends in the corners' order.
+pub fn every_side(corners: [Point; 3], holds: fn(Point, Point) -> Bool) -> Bool {
+  [a, b, c] = corners
+  holds(a, b) and holds(b, c) and holds(c, a)
+}
+
 // Whether the point is strictly inside the circle through a, b and c, which have to turn left.
 pub fn is_in_circle(a: Point, b: Point, c: Point, point: Point) -> Bool {
   u = a - point

@@ -2,7 +2,7 @@
 //
 // Every decision here is an exact turn or a comparison of coordinates, so none depends on rounding.
 import ./bounds { Bounds, BoundsTree, middle_of }
-import ./point { Point, turns_left }
+import ./point { Point, every_side, turns_left }
 import ./problem { Problem, RingName }
 
 // Side i runs from point i to the next, and the last point repeats the first. No two sides meet,
@@ -59,12 +59,12 @@ pub type Placing = inside | outside | across
 // The corners have to run counterclockwise. `around` is their bounds.
 pub fn Ring.placing(self, corners: [Point; 3], around: Bounds) -> Placing {
   // A sound ring has its inside along one side of it and its outside along the other, everywhere.
-  is_cut = @sides.any(
-    bounds => bounds.meets(around) and may_enter(bounds, corners),
+  is_entered = @sides.any(
+    bounds => bounds.meets(around) and bounds.may_enter(corners),
     side => enters(@points[side], @points[side + 1], corners),
   )
 
-  if is_cut { return :across }
+  if is_entered { return :across }
   if @crosses_ray_oddly(0, @side_count(), lowest_first(corners)) { :inside } else { :outside }
 }
 
@@ -73,17 +73,6 @@ pub fn Ring.placing(self, corners: [Point; 3], around: Bounds) -> Placing {
 fn enters(from: Point, to: Point, corners: [Point; 3]) -> Bool {
   separates(from, to, corners)
     and every_side(corners, (a, b) => turns_left(a, b, from) or turns_left(a, b, to))
-}
-
-// A long, slanting triangle fills little of its own bounds, and this rules out the rest of them.
-pub inline fn may_enter(bounds: Bounds, corners: [Point; 3]) -> Bool {
-  if bounds.has(corners[0]) { return true }
-  every_side(corners, (a, b) => turns_left(a, b, bounds.corner_left_of(a, b)))
-}
-
-fn every_side(corners: [Point; 3], holds: fn(Point, Point) -> Bool) -> Bool {
-  [a, b, c] = corners
-  holds(a, b) and holds(b, c) and holds(c, a)
 }
 
 fn lowest_first(corners: [Point; 3]) -> [Point; 3] {
