@@ -200,7 +200,7 @@ The proofs are checked for the sample record types in proved.stet, and yours run
 - **The points used plus the points skipped equal the number of records.** Those used are the ones whose three numbers are present.
 - **There's one site for each place where the reading was taken, and no other.** A lone reading is kept exactly. That a mean is between the lowest and highest readings at its place is checked on every call.
 - **Each vertex is where a triangle's edge reaches the level.** One end of the edge is below the level, and the other is at or above it. The vertex is within 0.000001 of the interpolated place in x and in y, if coordinates are within ±1e8 and readings within ±1e50. Larger numbers, and edges shorter than that tolerance, are only tested.
-- **No line is left out or broken.** Every triangle that a level cuts has its piece in one of that level's lines, unless the piece has no length, and lines are made of nothing else. Each line closes, or starts and ends on the outline. This relies on no two triangles lying on the same side of an edge that a level crosses, which is checked on every call, and would panic.
+- **No line is left out or broken.** Every triangle that a level crosses has its piece in one of that level's lines, unless the piece has no length, and lines are made of nothing else. Each line closes, or starts and ends on the outline. This relies on no two triangles lying on the same side of an edge that a level crosses, which is checked on every call, and would panic.
 - **A level's lines depend only on that level and the map's sites and triangles.**
 - **The outline has each side with a triangle on one side only, once, and nothing else.** Each polyline follows its triangles' sides in their own direction, closes, and otherwise repeats no site. That pieces which meet at corners have separate ones is only tested.
 

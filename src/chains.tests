@@ -1,9 +1,4 @@
-fn edge(number: Size) -> Edge { Edge { below: number, above: number + 1 } }
-
-fn joined(steps: [(Size, Size)]) -> List<List<Size>> {
-  join(Map.of(steps, ((from, to)) => (edge(from), edge(to))))
-    .map(chain => chain.map(crossed => crossed.below))
-}
+fn joined(steps: [(Int, Int)]) -> List<List<Int>> { join(Map.of_pairs(steps)) }
 
 test "an open chain is followed from its start, whichever step comes first" {
   expect joined([(2, 3), (3, 4), (1, 2)]) == [[1, 2, 3, 4]]

@@ -19,20 +19,20 @@ pub fn triangulate(points: [Point]) -> List<Triangle> {
 }
 
 // An edge in one direction, as a position in `Graph.links`. The two directions are side by side.
-type Edge = Size
+type DirectedEdge = Size
 
-fn reversed(edge: Edge) -> Edge {
+fn reversed(edge: DirectedEdge) -> DirectedEdge {
   if edge % 2 == 0 { edge + 1 } else { edge - 1 }
 }
 
 // The edges that start at one point form a ring around it.
-data Link { start: Size, counterclockwise: Edge, clockwise: Edge }
+data Link { start: Size, counterclockwise: DirectedEdge, clockwise: DirectedEdge }
 
 // Two edges on a convex hull: the counterclockwise one from its leftmost point, and the clockwise
 // one from its rightmost.
-data Hull { from_leftmost: Edge, from_rightmost: Edge }
+data Hull { from_leftmost: DirectedEdge, from_rightmost: DirectedEdge }
 
-type Graph { points: [Point], links: List<Link> = [], unused: List<Edge> = [] }
+type Graph { points: [Point], links: List<Link> = [], unused: List<DirectedEdge> = [] }
 
 // Triangulates the points in first..stop, of which there are at least two.
 fn Graph.triangulate(edit self, first: Size, stop: Size) -> Hull {
@@ -92,7 +92,11 @@ fn Graph.merge(edit self, left: Hull, right: Hull) -> Hull {
 }
 
 // Walks down the facing sides of two hulls, and joins them by the edge that has both above it.
-fn Graph.connect_bottoms(edit self, left_side: Edge, right_side: Edge) -> Edge {
+fn Graph.connect_bottoms(
+  edit self,
+  left_side: DirectedEdge,
+  right_side: DirectedEdge,
+) -> DirectedEdge {
   var left = left_side, right = right_side
   loop {
     if @is_left_of(@start(right), left) {
@@ -105,16 +109,17 @@ fn Graph.connect_bottoms(edit self, left_side: Edge, right_side: Edge) -> Edge {
   }
 }
 
-type Side = left | right
+// One of the two triangulations that are being merged.
+type Half = left | right
 
-// Returns the edge that leads from one end of the base to the best point above it on that side.
+// Returns the edge that leads from one end of the base to the best point above it in that half.
 // Edges that the next triangle would make non-Delaunay are removed on the way.
-fn Graph.candidate(edit self, base: Edge, side: Side) -> Edge? {
-  var edge = @turn_upward(if side is :left { reversed(base) } else { base }, side)
+fn Graph.candidate(edit self, base: DirectedEdge, half: Half) -> DirectedEdge? {
+  var edge = @turn_upward(if half is :left { reversed(base) } else { base }, half)
   if not @is_right_of(@end(edge), base) { return none }
 
   loop {
-    next = @turn_upward(edge, side)
+    next = @turn_upward(edge, half)
     if not @is_right_of(@end(next), base) { return edge }
     if not is_in_circle(@end(base), @start(base), @end(edge), @end(next)) { return edge }
     @remove(edge)
@@ -122,8 +127,8 @@ fn Graph.candidate(edit self, base: Edge, side: Side) -> Edge? {
   }
 }
 
-fn Graph.turn_upward(self, edge: Edge, side: Side) -> Edge {
-  match side {
+fn Graph.turn_upward(self, edge: DirectedEdge, half: Half) -> DirectedEdge {
+  match half {
     :left => @links[edge].counterclockwise
     :right => @links[edge].clockwise
   }
@@ -144,21 +149,26 @@ fn Graph.triangles(self) -> List<Triangle> {
   triangles
 }
 
-fn Graph.start(self, edge: Edge) -> Point { @points[@links[edge].start] }
-fn Graph.end(self, edge: Edge) -> Point { @start(reversed(edge)) }
-fn Graph.share_start(self, a: Edge, b: Edge) -> Bool { @links[a].start == @links[b].start }
+fn Graph.start(self, edge: DirectedEdge) -> Point { @points[@links[edge].start] }
+fn Graph.end(self, edge: DirectedEdge) -> Point { @start(reversed(edge)) }
+
+fn Graph.share_start(self, a: DirectedEdge, b: DirectedEdge) -> Bool {
+  @links[a].start == @links[b].start
+}
 
 // Returns the edge that follows this one around the face on its left.
-fn Graph.next_in_face(self, edge: Edge) -> Edge { @links[reversed(edge)].clockwise }
+fn Graph.next_in_face(self, edge: DirectedEdge) -> DirectedEdge { @links[reversed(edge)].clockwise }
 
-fn Graph.is_left_of(self, point: Point, edge: Edge) -> Bool {
+fn Graph.is_left_of(self, point: Point, edge: DirectedEdge) -> Bool {
   turns_left(@start(edge), @end(edge), point)
 }
 
-fn Graph.is_right_of(self, point: Point, edge: Edge) -> Bool { @is_left_of(point, reversed(edge)) }
+fn Graph.is_right_of(self, point: Point, edge: DirectedEdge) -> Bool {
+  @is_left_of(point, reversed(edge))
+}
 
 // Adds an edge that's alone in the ring at each of its ends.
-fn Graph.add_edge(edit self, from: Size, to: Size) -> Edge {
+fn Graph.add_edge(edit self, from: Size, to: Size) -> DirectedEdge {
   edge = @unused.pop() else @links.size
   @links.grow_to(edge + 2, Link { start: 0, counterclockwise: 0, clockwise: 0 })
   @links[edge] = Link { start: from, counterclockwise: edge, clockwise: edge }
@@ -167,21 +177,21 @@ fn Graph.add_edge(edit self, from: Size, to: Size) -> Edge {
 }
 
 // Adds an edge from the end of a to the start of b, so that all three have one face on their left.
-fn Graph.connect(edit self, a: Edge, b: Edge) -> Edge {
+fn Graph.connect(edit self, a: DirectedEdge, b: DirectedEdge) -> DirectedEdge {
   edge = @add_edge(@links[reversed(a)].start, @links[b].start)
   @splice(edge, @next_in_face(a))
   @splice(reversed(edge), b)
   edge
 }
 
-fn Graph.remove(edit self, edge: Edge) {
+fn Graph.remove(edit self, edge: DirectedEdge) {
   @splice(edge, @links[edge].clockwise)
   @splice(reversed(edge), @links[reversed(edge)].clockwise)
   @unused.push(min(edge, reversed(edge)))
 }
 
 // Swaps the edges that come after a and b, which joins their two rings or splits their one.
-fn Graph.splice(edit self, a: Edge, b: Edge) {
+fn Graph.splice(edit self, a: DirectedEdge, b: DirectedEdge) {
   after_a = @links[a].counterclockwise
   after_b = @links[b].counterclockwise
   @links[a].counterclockwise = after_b

@@ -1,7 +1,7 @@
 // Traces contour lines across a triangulated survey.
 part mesh_proofs
 
-import ./chains { Chain, Edge, is_led_to, is_path, is_whole }
+import ./chains { is_led_to, is_path, is_whole }
 import ./crossing { crossing, is_at_level }
 import ./delaunay { Triangle }
 import ./levels { is_increasing }
@@ -15,6 +15,13 @@ pub data Mesh { sites: List<Site>, triangles: List<Triangle> }
 pub data Polyline { points: List<Point>, is_closed: Bool }
 
 pub data Contour { level: F64, lines: List<Polyline> }
+
+// An edge that a level crosses, by the positions of its sites. A reading that equals the level
+// counts as above it, so a line that enters a triangle always has exactly one way out.
+data Edge { below: Size, above: Size }
+
+// The edges that one line crosses, in order. A loop ends by repeating its first edge.
+type Chain = List<Edge>
 
 // The sites have to be at different places, in order of x and then y.
 pub fn Mesh.of(take sites: List<Site>) -> Mesh {
@@ -47,7 +54,7 @@ fn Mesh.crossed_triangles(self, levels: [F64]) -> List<List<Size>> {
 
   claim result.size == levels.size
   claim every i, level in levels { @lists_crossed(result[i], level, @triangles.size) }
-  claim every i, level in levels { result[i] == @cut_triangles(level, @triangles.size) }
+  claim every i, level in levels { result[i] == @crossed_among_first(level, @triangles.size) }
 
   prove every j in 0..levels.size {
     every i in 0..j { levels[i] < levels[j] }
@@ -56,7 +63,7 @@ fn Mesh.crossed_triangles(self, levels: [F64]) -> List<List<Size>> {
   var crossed = List.filled(levels.size, List<Size>())
   for index, triangle in @triangles {
     invariant every i, level in levels { @lists_crossed(crossed[i], level, index) }
-    invariant every i, level in levels { crossed[i] == @cut_triangles(level, index) }
+    invariant every i, level in levels { crossed[i] == @crossed_among_first(level, index) }
 
     a = @sites[triangle[0]].reading
     b = @sites[triangle[1]].reading
@@ -134,7 +141,7 @@ fn Mesh.rising_side(self, corners: Triangle, level: F64) -> Edge {
 }
 
 fn Mesh.line(self, chain: Chain, level: F64) -> Polyline {
-  proved require every edge in chain { @is_crossed(edge, level) }
+  proved require every edge in chain { @is_crossed_edge(edge, level) }
 
   claim every point in result.points { @has_vertex(point, level) }
   claim @follows(result.points, chain, level)
@@ -153,7 +160,7 @@ fn Mesh.line(self, chain: Chain, level: F64) -> Polyline {
 }
 
 fn Mesh.vertex(self, edge: Edge, level: F64) -> Point {
-  claim if @is_crossed(edge, level) { @has_vertex(result, level) }
+  claim if @is_crossed_edge(edge, level) { @has_vertex(result, level) }
   claim identical(result, @place(edge, level))
 
   crossing(@sites[edge.below], @sites[edge.above], level)
@@ -163,9 +170,25 @@ fn Mesh.vertex(self, edge: Edge, level: F64) -> Point {
 
 // Whether the contour's lines come from the mesh and its own level, and from no other level.
 pub spec fn Mesh.is_traced_alone(self, contour: Contour) -> Bool {
-  crossed = @cut_triangles(contour.level, @triangles.size)
+  crossed = @crossed_among_first(contour.level, @triangles.size)
   @lists_crossed(crossed, contour.level, @triangles.size)
     and identical(contour.lines, @lines(crossed, contour.level))
+}
+
+// Whether the list has each of the first `count` triangles that the level crosses.
+spec fn Mesh.lists_crossed(self, crossed: [Size], level: F64, count: Int) -> Bool {
+  every index, triangle in @triangles {
+    if index < count and @is_crossed_triangle(triangle, level) { crossed.has(index) }
+  }
+}
+
+// The positions of those among the first `count` triangles that the level crosses, in rising order.
+spec fn Mesh.crossed_among_first(self, level: F64, count: Int) -> [Size] {
+  claim result.size <= max(count, 0)
+
+  if count <= 0 or count > @triangles.size { return [] }
+  earlier = @crossed_among_first(level, count - 1)
+  if @is_crossed_triangle(@triangles[count - 1], level) { earlier + [count - 1] } else { earlier }
 }
 
 pub spec fn Mesh.has_lines(self, lines: [Polyline], level: F64) -> Bool {
@@ -177,20 +200,21 @@ pub spec fn Mesh.has_lines(self, lines: [Polyline], level: F64) -> Bool {
 // Whether the point is where the level crosses an edge.
 spec fn Mesh.has_vertex(self, point: Point, level: F64) -> Bool {
   any edge: Edge {
-    @is_crossed(edge, level) and is_at_level(point, @sites[edge.below], @sites[edge.above], level)
+    @is_crossed_edge(edge, level)
+      and is_at_level(point, @sites[edge.below], @sites[edge.above], level)
   }
 }
 
 // Whether the edge is a side of a triangle, and its corners are on opposite sides of the level.
-spec fn Mesh.is_crossed(self, edge: Edge, level: F64) -> Bool {
+spec fn Mesh.is_crossed_edge(self, edge: Edge, level: F64) -> Bool {
   @straddles(edge, level)
     and any triangle in @triangles { triangle.has(edge.below) and triangle.has(edge.above) }
 }
 
-// Whether each line is whole, and together they pass through every triangle that the level cuts.
+// Whether each line is whole, and together they pass through every triangle that the level crosses.
 pub spec fn Mesh.are_all_lines(self, lines: [Polyline], level: F64) -> Bool {
   (every line in lines { @is_whole_line(line, level) }) and every triangle in @triangles {
-    if @is_cut(triangle, level) {
+    if @is_crossed_triangle(triangle, level) {
       any entry: Edge {
         any exit: Edge {
           @passes(triangle, entry, exit, level) and @is_drawn(lines, entry, exit, level)
@@ -225,7 +249,7 @@ spec fn Mesh.is_piece(self, from: Point, to: Point, level: F64) -> Bool {
 // Whether the point is where the level crosses an edge that has a triangle on one side only.
 spec fn Mesh.is_on_border(self, point: Point, level: F64) -> Bool {
   any edge: Edge {
-    @is_crossed(edge, level)
+    @is_crossed_edge(edge, level)
       and is_same(point, @place(edge, level))
       and not (@has_side(edge.below, edge.above) and @has_side(edge.above, edge.below))
   }
@@ -260,7 +284,7 @@ spec fn Mesh.place(self, edge: Edge, level: F64) -> Point {
 // This is `==`, but also holds of a NaN and itself, so the proofs needn't rule that out.
 spec fn is_same(a: Point, b: Point) -> Bool { a == b or identical(a, b) }
 
-spec fn Mesh.is_cut(self, triangle: Triangle, level: F64) -> Bool {
+spec fn Mesh.is_crossed_triangle(self, triangle: Triangle, level: F64) -> Bool {
   (any corner in triangle { @is_below(corner, level) })
     and any corner in triangle { @is_above(corner, level) }
 }

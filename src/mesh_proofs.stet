@@ -1,26 +1,10 @@
 // The terms and lemmas that lead from whole chains of edges to whole lines.
 part of mesh
 
-// Whether the list has each of the first `count` triangles that the level cuts.
-spec fn Mesh.lists_crossed(self, crossed: [Size], level: F64, count: Int) -> Bool {
-  every index, triangle in @triangles {
-    if index < count and @is_cut(triangle, level) { crossed.has(index) }
-  }
-}
-
-// The positions of those among the first `count` triangles that the level cuts, in rising order.
-spec fn Mesh.cut_triangles(self, level: F64, count: Int) -> [Size] {
-  claim result.size <= max(count, 0)
-
-  if count <= 0 or count > @triangles.size { return [] }
-  earlier = @cut_triangles(level, count - 1)
-  if @is_cut(@triangles[count - 1], level) { earlier + [count - 1] } else { earlier }
-}
-
 spec fn Mesh.are_exits(self, exits: Map<Edge, Edge>, level: F64) -> Bool {
   (every entry, exit in exits { @is_passage(entry, exit, level) })
     and every triangle in @triangles {
-      if @is_cut(triangle, level) { @has_passage(exits, triangle, level) }
+      if @is_crossed_triangle(triangle, level) { @has_passage(exits, triangle, level) }
     }
 }
 
@@ -80,5 +64,5 @@ proof fn Mesh.chain_is_crossed(self, chain: [Edge], exits: Map<Edge, Edge>, leve
   require @are_exits(exits, level), is_path(chain, exits)
 
   claim every i in 1..chain.size { @is_passage(chain[i - 1], chain[i], level) }
-  claim every edge in chain { @is_crossed(edge, level) }
+  claim every edge in chain { @is_crossed_edge(edge, level) }
 }
