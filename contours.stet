@@ -81,25 +81,30 @@ pub fn draw<R: record of Field>(
     reading: number_in(record, reading),
   })
 
+  // Every record is used or skipped, and the sites come from those that are used.
   claim if succeeds { result.used + result.skipped == records.size }
   claim if succeeds { result.used == given.count(row => survey.is_complete(row)) }
   claim if succeeds { survey.are_sites_of(result.sites, given) }
+
+  // Each level is inside the declared range.
   claim if succeeds {
     every contour in result.contours { result.declared_range.has(contour.level) }
   }
 
-  // This keeps the levels between the type's limits even if its conditions are unclear. A level can
-  // still fall in a gap that the type leaves between them, if that's written without an `or`.
+  // Measured levels are between two readings. That keeps them between the type's limits even if its
+  // conditions are unclear, though one can still fall in a gap that's written without an `or`.
   claim if succeeds and over is :measured and spacing is not :levels(_) {
     every contour in result.contours {
       trim.is_between_remaining(contour.level, result.sites, result.cut_off)
     }
   }
 
+  // The levels are strictly increasing.
   claim if succeeds {
     every i in 1..result.contours.size { result.contours[i - 1].level < result.contours[i].level }
   }
 
+  // Each vertex is where a triangle's edge reaches the level.
   claim if succeeds {
     every contour in result.contours {
       Mesh { sites: result.sites, triangles: result.triangles }.has_lines(
@@ -108,6 +113,7 @@ pub fn draw<R: record of Field>(
     }
   }
 
+  // No line is left out or broken.
   claim if succeeds {
     every contour in result.contours {
       Mesh { sites: result.sites, triangles: result.triangles }.are_all_lines(
@@ -116,14 +122,18 @@ pub fn draw<R: record of Field>(
     }
   }
 
+  // A level's lines don't depend on the other levels.
   claim if succeeds {
     every contour in result.contours {
       Mesh { sites: result.sites, triangles: result.triangles }.is_traced_alone(contour)
     }
   }
 
+  // There are no more levels than the caller allows.
   claim if succeeds and spacing is :at_most(count) { result.contours.size <= count }
   claim if succeeds and spacing is :step(_) { result.contours.size <= max_levels }
+
+  // A list gives just its levels.
   claim if succeeds and spacing is :levels(listed) { has_just_levels(result, listed) }
   claim if succeeds and spacing is :levels(listed) {
     listed.size > 0 and every level in listed { level.is_finite() }
@@ -137,6 +147,7 @@ pub fn draw<R: record of Field>(
     every contour in result.contours { is_within_readings(contour.level, result.sites) }
   }
 
+  // A bad `max_edge` is refused.
   claim if max_edge is some(length) and not (0.0 < length < F64.infinity()) {
     fails :bad_max_edge(_)
   }
