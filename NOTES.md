@@ -46,7 +46,7 @@ A condition on a reading is *unclear* if it's neither a plain bound nor just say
 
 ### Readings and levels
 - An F32 reading or coordinate is taken as the decimal that it prints as, so 6.2 isn't 6.19999981.
-- Records at one place are all used, and it gets the mean of the decimals that their readings print as. So 6.1 and 6.3 give exactly the level 6.2.
+- A mean is taken of the decimals that the readings print as, so 6.1 and 6.3 give exactly the level 6.2.
 - If there are no readings, or they're all equal or all cut off, there are no levels between them.
 - Levels are multiples of the decimal that the step prints as, so three steps of 0.1 are 0.3, but three of 1.0 / 3.0 are 0.9999999999999999. Once the step's digits times the number of steps from zero don't fit in an Int, the floats are multiplied instead, and the last digit may differ. So 2,700 steps of 1.0 / 3.0 are 899.9999999999999, but 3,000 are 1000.
 
