@@ -28,6 +28,7 @@ pub type Range = range.Range
 pub type RingFault = problem.RingFault
 pub type RingName = problem.RingName
 pub type Site = survey.Site
+pub type Spacing = levels.Spacing
 pub type Triangle = delaunay.Triangle
 
 pub data ContourMap {

@@ -1,10 +1,6 @@
 // Decides which levels a call gets, or why it can't have any.
 part of contours
 
-// The levels are the multiples of a step, or the caller's own list in any order. With `at_most`,
-// the step is the finest round one that gives no more than so many levels.
-pub type Spacing = at_most(Int) | step(F64) | levels(List<F64>)
-
 // What the levels cover. `measured` is the part of the declared range that's strictly between the
 // lowest reading and the highest, of the sites that aren't cut off. `declared` is all of it, so
 // that every survey gets the same levels. A list of levels takes no notice of it.

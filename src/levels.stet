@@ -1,5 +1,11 @@
-// The arithmetic of levels. choice.stet decides which of these a call gets.
+// The ways to space levels, and their arithmetic. choice.stet decides which levels a call gets.
 import ./range { Range }
+
+// The levels are the multiples of a step, or the caller's own list in any order. With `at_most`,
+// the step is the finest round one that gives no more than so many levels.
+//
+// A caller's saved data names this type by its module, so moving it would stop that from compiling.
+pub type Spacing = at_most(Int) | step(F64) | levels(List<F64>)
 
 // In tenths. A round step is one of these times a power of ten.
 const round_steps = [10, 20, 25, 50]
