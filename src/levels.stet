@@ -4,7 +4,7 @@ import ./range { Range }
 // The levels are the multiples of a step, or the caller's own list in any order. With `at_most`,
 // the step is the finest round one that gives no more than so many levels.
 //
-// A caller's saved data names this type by its module, so moving it would stop that from compiling.
+// Saved data names this type by its module, so moving it would break a caller that has saved one.
 pub type Spacing = at_most(Int) | step(F64) | levels(List<F64>)
 
 // In tenths. A round step is one of these times a power of ten.
